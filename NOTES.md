@@ -1,0 +1,15 @@
+# Notes
+
+## Open questions about the spec
+- **What does a promise longer than the period cost?** A plan repeats every period and gives each source a whole number of checks, so a promise of a week in an hourly plan costs one check an hour, and counts that much toward a shortfall. A longer period makes it cheaper.
+- **Is the budget for each period, or for any window of that length?** It's taken to be for each period. While one plan repeats, the two are the same. A window that straddles a change of plan can hold more.
+- **How fresh is a source that's never checked?** Freshness is taken to be the long-run share of time that the copy is current, so it's 0, however slowly the source changes.
+
+## Rules that must always hold
+1. No period has more checks than my budget.
+2. If I follow the plan, a source that I promised a maximum gap never waits longer, even when the plan repeats or the next one takes over.
+3. Planning is refused only if my promises really need more checks than I have, and I'm told exactly how many more.
+4. No other way of sharing out my checks keeps my promises and leaves my sources fresher, up to rounding.
+5. A source's checks are evenly spaced.
+6. An estimate allows for changes that I couldn't see between two checks, and is never zero or infinite.
+7. A call that's refused changes nothing.
