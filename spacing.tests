@@ -1,0 +1,43 @@
+fn Rhythm.offsets(self) -> List<Int> { List.filled_by(@checks, index => @offset(index)) }
+
+expect Rhythm { period: 60, checks: 3, phase: 0 }.offsets() == [0, 20, 40]
+expect Rhythm { period: 60, checks: 3, phase: whole_gap / 2 }.offsets() == [10, 30, 50]
+expect Rhythm { period: 10, checks: 4, phase: whole_gap - 1 }.offsets() == [2, 4, 7, 9]
+
+expect checks_needed(60, 20) == 3
+expect checks_needed(60, 19) == 4
+expect checks_needed(60, 1000) == 1
+
+test "the longest period doesn't overflow" {
+  rhythm = Rhythm { period: 1 << 60, checks: 1 << 60, phase: whole_gap - 1 }
+  expect rhythm.offset((1 << 60) - 1) == (1 << 60) - 1
+}
+
+test "phases stay the same from one release to the next" {
+  expect phase_of("news") == 2_820_864_519
+}
+
+test "similar ids are spread through the period" {
+  var tenths = [0; 10]
+  for n in 0..10_000 { tenths[phase_of("sensor-{n}") * 10 / whole_gap] += 1 }
+  expect tenths.all(count => 900 <= count <= 1100)
+}
+
+type Short = Int where 1 <= it <= 50
+
+fn keeping(max_gap: Short, period: Short, extra: Short, phase: Phase) -> Rhythm {
+  Rhythm { period, checks: min(checks_needed(period, max_gap) + extra - 1, period), phase }
+}
+
+test "a gap is kept across any plans" (max_gap: Short, plans: List<(Short, Short)>, phase: Phase) {
+  var start = 0, latest = 0
+  for (period, extra) in plans {
+    for offset in keeping(max_gap, period, extra, phase).offsets() {
+      expect 0 <= offset < period
+      expect start + offset - latest <= max_gap
+      latest = start + offset
+    }
+
+    start += period
+  }
+}
