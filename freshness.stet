@@ -6,6 +6,11 @@
 pub module
 
 import ./evidence { Evidence, weight_left }
+import ./plans { Interval, Request, Weight }
+
+pub type Plan = plans.Plan
+pub type Share = plans.Share
+pub type Shortfall = plans.Shortfall
 
 // Why a call was rejected. A call that fails with one of these has changed nothing.
 pub type Problem =
@@ -16,6 +21,8 @@ pub type Problem =
   | not_after_last_check(id: Text, last_check: Moment)
   | bad_starting_interval
   | bad_half_life
+  | bad_budget
+  | bad_period
 
 pub Problem is Shown {
   fn text(self) -> Text {
@@ -27,12 +34,11 @@ pub Problem is Shown {
       :not_after_last_check(id, last_check) => "a check of {id} must be later than {last_check}"
       :bad_starting_interval => "the starting interval must be longer than 0s"
       :bad_half_life => "the half-life must be longer than 0s"
+      :bad_budget => "the budget must be 0 checks or more"
+      :bad_period => "the period must be longer than 0s"
     }
   }
 }
-
-type Weight = F64 where it.is_finite() and it >= 0.0
-type Interval = Duration where it > 0s
 
 type Source { weight: Weight, max_gap: Interval?, last_check: Moment?, evidence: Evidence }
 
@@ -94,6 +100,26 @@ pub fn Planner.observe(edit self, id: Str, at: Moment, has_changed: Bool) fails 
 pub fn Planner.changes_per(self, id: Str, span: Duration, now: Moment) -> F64 fails Problem {
   source = @sources.get(id) else fail :unknown_source(id)
   @rate_of(source, now) * span.float_seconds()
+}
+
+// Divides `budget` checks in each period among the sources, by their rates as estimated at `now`.
+// It fails with a Shortfall if the promised gaps need more checks than that.
+pub fn Planner.plan(self, budget: Int, period: Duration, now: Moment) -> Plan
+    fails Problem | Shortfall {
+  if budget < 0 { fail Problem.bad_budget }
+  if period <= 0s { fail Problem.bad_period }
+
+  var requests = List<Request>()
+  for id, source in @sources {
+    requests.push(Request {
+      id,
+      weight: source.weight,
+      max_gap: source.max_gap,
+      rate: @rate_of(source, now),
+    })
+  }
+
+  plans.make(requests, budget, period)
 }
 
 // Evidence goes on fading while a source isn't checked. So the estimate for one that was abandoned

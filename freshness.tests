@@ -84,3 +84,80 @@ test "a bad call is rejected, and changes nothing" {
   expect planner.changes_per("blog", day, now) fails :unknown_source("blog")
   expect planner == before
 }
+
+fn counts(plan: Plan) -> List<Int> { plan.shares.map((_, share) => share.checks()) }
+
+test "a plan reports each source's checks and freshness, and their weighted mean" {
+  var planner = Planner.new()
+  planner.add("blog")
+  planner.add("news", weight: 4.0)
+  plan = planner.plan(3, day, start)
+  expect counts(plan) == [1, 2]
+  expect plan.shares["blog"].freshness.is_near(0.6321, 1e-4)
+  expect plan.shares["news"].freshness.is_near(0.7869, 1e-4)
+  expect plan.freshness is some(mean) and mean.is_near(0.7560, 1e-4)
+}
+
+test "only the ratios of weights matter" {
+  unit = each(5e-324, 1.0, 4e307)
+  var planner = Planner.new()
+  planner.add("blog", unit)
+  planner.add("news", unit * 4.0)
+  plan = planner.plan(30, day, start)
+  expect counts(plan) == [10, 20]
+  expect plan.freshness is some(mean) and mean.is_near(0.9707, 1e-4)
+}
+
+test "with no weight, only promised checks are made" {
+  var planner = Planner.new()
+  expect planner.plan(10, day, start).freshness is none
+  planner.add("blog", weight: 0.0)
+  planner.add("pump", weight: 0.0, max_gap: 12h)
+  plan = planner.plan(10, day, start)
+  expect counts(plan) == [0, 2] and plan.freshness is none
+}
+
+test "a source that's too fast is abandoned until its evidence fades, or a promise protects it" {
+  var planner = Planner.new()
+  planner.add("ticker")
+  planner.add("blog")
+  now = planner.watch("ticker", 200, changes_every: 1)
+  expect counts(planner.plan(4, day, now)) == [0, 4]
+  expect counts(planner.plan(4, day, now + 365 * day)) == [2, 2]
+
+  planner.set_max_gap("ticker", 12h)
+  expect counts(planner.plan(4, day, now)) == [2, 2]
+  planner.set_max_gap("ticker", none)
+  expect counts(planner.plan(4, day, now)) == [0, 4]
+}
+
+test "promises that need too many checks are refused, with the shortfall" {
+  var planner = Planner.new()
+  planner.add("pump", max_gap: 1h)
+  planner.add("tank", max_gap: 7h)
+  planner.add("silo", max_gap: 7 * day)
+  expect planner.plan(20, day, start) fails Shortfall { needed: 29, missing: 9 }
+  expect planner.plan(28, day, start) fails Shortfall { needed: 29, missing: 1 }
+  expect counts(planner.plan(29, day, start)) == [24, 4, 1]
+}
+
+test "a shortfall too large for an Int is still exact" {
+  var planner = Planner.new()
+  for n in 0..16 { planner.add("{n}", max_gap: 1us) }
+  needed = i128(1) << 64
+  expect planner.plan(1, (1 << 60) * 1us, start) fails Shortfall { needed, missing: needed - 1 }
+}
+
+test "a source is checked at most once a microsecond" {
+  var planner = Planner.new()
+  planner.add("news")
+  expect counts(planner.plan(Int.max_value(), 1ms, start)) == [1000]
+}
+
+test "a budget may be zero, but not negative, and a period must be positive" {
+  var planner = Planner.new()
+  planner.add("news")
+  expect counts(planner.plan(0, day, start)) == [0]
+  expect planner.plan(-1, day, start) fails Problem.bad_budget
+  expect planner.plan(1, each(0s, -1s), start) fails Problem.bad_period
+}

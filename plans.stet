@@ -1,0 +1,85 @@
+// A repeating plan of checks, and how one is made from what's known of the sources.
+
+import ./allocation { Count, Demand, allocate }
+import ./poisson
+import ./spacing { Rhythm, checks_needed, phase_of }
+
+pub type Weight = F64 where it.is_finite() and it >= 0.0
+pub type Interval = Duration where it > 0s
+
+// A source as the plan sees it. The rate is in changes per second.
+pub data Request { id: Str, weight: Weight, max_gap: Interval?, rate: F64 }
+
+// The promises need more checks in each period than the budget has. Enough tiny gaps would
+// overflow an Int, so these are wider.
+pub data Shortfall { needed: i128, missing: i128 }
+
+pub Shortfall is Shown {
+  fn text(self) -> Text {
+    "the budget is {@missing} short of the {@needed} checks per period that the promises need"
+  }
+}
+
+// One source's part of a plan.
+pub type Share {
+  rhythm: Rhythm,
+  // The share of time that this source's copy is expected to be current, from 0 to 1.
+  pub readonly freshness: F64,
+}
+
+// How many times the source is checked in each period. It's 0 if the source was abandoned.
+pub fn Share.checks(self) -> Int { @rhythm.checks }
+
+pub type Plan {
+  pub readonly period: Duration,
+  // Every source has a share, under its id.
+  pub readonly shares: Map<Text, Share>,
+  // The weighted mean of the sources' freshness, or none if no source has any weight.
+  pub readonly freshness: F64?,
+}
+
+pub fn make(requests: [Request], budget: Int, period: Interval) -> Plan fails Shortfall {
+  require budget >= 0
+
+  // Only the weights' ratios matter, and scaling them keeps sums and products in a float's range.
+  heaviest = requests.map(request => request.weight).max() else 0.0
+  demands = requests.map(request => demand_of(request, period, heaviest))
+
+  needed = demands.sum(demand => i128(demand.least))
+  if needed > budget { fail Shortfall { needed, missing: needed - budget } }
+
+  counts = allocate(demands, budget)
+  var shares = Map<Text, Share>()
+  for i, request in requests {
+    shares[request.id] = Share {
+      rhythm: Rhythm { period: period.micros(), checks: counts[i], phase: phase_of(request.id) },
+      freshness: poisson.freshness(demands[i].changes, counts[i]),
+    }
+  }
+
+  Plan { period, shares, freshness: mean_freshness(demands, counts) }
+}
+
+fn demand_of(request: Request, period: Interval, heaviest: F64) -> Demand {
+  Demand {
+    weight: if heaviest > 0.0 { request.weight / heaviest } else { 0.0 },
+    changes: request.rate * period.float_seconds(),
+    least: if request.max_gap is some(gap) {
+      checks_needed(period.micros(), gap.micros())
+    } else {
+      0
+    },
+    // Two checks in the same microsecond would be no better than one.
+    most: period.micros(),
+  }
+}
+
+fn mean_freshness(demands: [Demand], counts: [Count]) -> F64? {
+  var weighted = 0.0, weights = 0.0
+  for i, demand in demands {
+    weighted += demand.weight * poisson.freshness(demand.changes, counts[i])
+    weights += demand.weight
+  }
+
+  if weights > 0.0 { weighted / weights } else { none }
+}
