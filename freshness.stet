@@ -8,6 +8,7 @@ pub module
 import ./evidence { Evidence, weight_left }
 import ./plans { Interval, Request, Weight }
 
+pub type Check = plans.Check
 pub type Plan = plans.Plan
 pub type Share = plans.Share
 pub type Shortfall = plans.Shortfall

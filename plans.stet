@@ -38,6 +38,23 @@ pub type Plan {
   pub readonly freshness: F64?,
 }
 
+// A check that's due `offset` after the start of each period. The id is borrowed from the plan.
+pub data Check { id: Str, offset: Duration }
+
+// Lists one period's checks, earliest first. When a period ends, repeat them, or start on a newer
+// plan's. A promise that both plans make is kept across the change, whatever their periods.
+pub fn Plan.checks(self) -> List<Check> {
+  var checks = List<Check>()
+  for id, share in @shares {
+    for index in 0..share.rhythm.checks {
+      checks.push(Check { id, offset: share.rhythm.offset(index) * 1us })
+    }
+  }
+
+  checks.sort_by_int(check => check.offset.micros())
+  checks
+}
+
 pub fn make(requests: [Request], budget: Int, period: Interval) -> Plan fails Shortfall {
   require budget >= 0
 
