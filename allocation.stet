@@ -29,14 +29,31 @@ fn Demand.worth(self, nth: Int) -> Price {
 pub fn allocate(demands: [Demand], budget: Int) -> List<Count> {
   require demands.sum(demand => i128(demand.least)) <= budget
 
+  claim terminates
+  claim result.size == demands.size and result.sum() <= budget
+  claim every i, demand in demands { demand.least <= result[i] <= demand.most }
+
+  // All sources stop at one price, and some of the budget is left only if that price is nothing.
+  claim any price: Price {
+    stops_at(price, demands, result) and (price == free or result.sum() == budget)
+  }
+
   var cheap = free, dear = Price.max_value()
   var few: List<Count> = demands.map(demand => demand.least)
   var many = all_bought_at(cheap, demands, few, demands.map(demand => demand.most))
-  if total(many) <= budget { return many }
+  if total(many) <= budget {
+    proof tied_counts_stop(free, demands, many, many, many)
+    return many
+  }
 
   // The budget covers the few checks that are worth more than `dear`, but not the many that are
   // worth more than `cheap`.
   while dear - cheap > 1 {
+    invariant cheap < dear and few.sum() <= budget < many.sum()
+    invariant are_bought_at(dear, demands, few) and are_bought_at(cheap, demands, many)
+    invariant every i in 0..demands.size { few[i] <= many[i] }
+    decreases dear - cheap
+
     price = cheap + (dear - cheap) / 2
     counts = all_bought_at(price, demands, few, many)
     if total(counts) <= budget {
@@ -49,18 +66,37 @@ pub fn allocate(demands: [Demand], budget: Int) -> List<Count> {
   }
 
   // The checks between the two are tied, so it doesn't matter which of them get what's left.
-  top_up(few, many, budget)
+  counts = top_up(few, many, budget)
+  proof tied_counts_stop(dear, demands, few, many, counts)
+  counts
 }
 
-fn total(counts: [Count]) -> i128 { counts.sum(count => i128(count)) }
+fn total(counts: [Count]) -> i128 {
+  claim result == counts.sum()
+
+  counts.sum(count => i128(count))
+}
 
 fn all_bought_at(price: Price, demands: [Demand], few: [Count], many: [Count]) -> List<Count> {
+  proved require few.size == demands.size and many.size == demands.size
+  proved require every i, demand in demands {
+    few[i] <= many[i] and demand.reaches(price, few[i]) and demand.ends_by(price, many[i])
+  }
+
+  claim are_bought_at(price, demands, result)
+  claim every i in 0..demands.size { few[i] <= result[i] <= many[i] }
+
   List.filled_by(demands.size, i => demands[i].bought_at(price, few[i], many[i]))
 }
 
 // The number of checks that are worth more than the price, given that it's from `few` to `many`.
 fn Demand.bought_at(self, price: Price, few: Count, many: Count) -> Count {
   require few <= many
+
+  claim few <= result <= many
+  claim if @reaches(price, few) and @ends_by(price, many) {
+    @reaches(price, result) and @ends_by(price, result)
+  }
 
   // Most prices that are tried leave a source at one end of its range.
   if few == many or @worth(few + 1) <= price { return few }
@@ -70,12 +106,70 @@ fn Demand.bought_at(self, price: Price, few: Count, many: Count) -> Count {
 
 // Raises the counts from `few` toward `many`, in order, until they add up to the budget.
 fn top_up(few: [Count], many: [Count], budget: Int) -> List<Count> {
+  proved require few.size == many.size and few.sum() <= budget <= many.sum()
+  proved require every i in 0..few.size { few[i] <= many[i] }
+
+  claim result.size == few.size and result.sum() == budget
+  claim every i in 0..few.size { few[i] <= result[i] <= many[i] }
+
   var counts = List<Count>(), left = Int(budget - total(few))
   for i, count in few {
+    invariant counts.size == i and counts.sum() + few[i..].sum() + left == budget
+    invariant 0 <= left <= many[i..].sum() - few[i..].sum()
+    invariant every j in 0..i { few[j] <= counts[j] <= many[j] }
+
     extra = min(many[i] - count, left)
     counts.push(count + extra)
     left -= extra
   }
 
   counts
+}
+
+// The claims above are written in terms of these definitions.
+
+// The last of these checks is promised, or is worth more than the price.
+spec fn Demand.reaches(self, price: Price, count: Count) -> Bool {
+  @least <= count <= @most and (count == @least or @worth(count) > price)
+}
+
+// One more check wouldn't fit, or isn't worth more than the price.
+spec fn Demand.ends_by(self, price: Price, count: Count) -> Bool {
+  @least <= count <= @most and (count == @most or @worth(count + 1) <= price)
+}
+
+spec fn are_bought_at(price: Price, demands: [Demand], counts: [Count]) -> Bool {
+  counts.size == demands.size and every i, demand in demands {
+    demand.reaches(price, counts[i]) and demand.ends_by(price, counts[i])
+  }
+}
+
+// Each source's last check is promised or worth at least the price, and its next would be worth at
+// most the price. Rounding can make a check seem to gain a little more than the one before it, so
+// a later check may vouch for the last, and an earlier one for the next.
+spec fn stops_at(price: Price, demands: [Demand], counts: [Count]) -> Bool {
+  counts.size == demands.size and every i, demand in demands {
+    (counts[i] == demand.least
+        or any nth: Count { nth >= max(counts[i], 1) and demand.worth(nth) >= price })
+      and (counts[i] == demand.most
+        or any nth: Count { 1 <= nth <= counts[i] + 1 and demand.worth(nth) <= price })
+  }
+}
+
+proof fn tied_counts_stop(
+  price: Price,
+  demands: [Demand],
+  few: [Count],
+  many: [Count],
+  counts: [Count],
+) {
+  require are_bought_at(price, demands, few)
+    and many.size == demands.size
+    and counts.size == demands.size
+  require every i, demand in demands {
+    few[i] <= counts[i] <= many[i] <= demand.most
+      and (many[i] == demand.least or demand.worth(many[i]) >= price)
+  }
+
+  claim stops_at(price, demands, counts)
 }
