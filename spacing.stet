@@ -24,7 +24,11 @@ pub fn phase_of(id: Str) -> Phase {
 }
 
 // The fewest checks in a period that leave no gap longer than `max_gap`.
-pub fn checks_needed(period: Span, max_gap: Span) -> Count { period.ceil_div(max_gap) }
+pub fn checks_needed(period: Span, max_gap: Span) -> Count {
+  claim (result - 1) * max_gap < period <= result * max_gap
+
+  period.ceil_div(max_gap)
+}
 
 // One source's checks in one period.
 pub data Rhythm { period: Span, checks: Count, phase: Phase } where checks <= period
@@ -33,6 +37,59 @@ pub data Rhythm { period: Span, checks: Count, phase: Phase } where checks <= pe
 pub fn Rhythm.offset(self, index: Int) -> Int {
   require 0 <= index < @checks
 
+  claim never panics
+  claim 0 <= result < @period
+
   shift = i128(@phase) * @period / whole_gap
   Int((i128(index) * @period + shift) / @checks)
+}
+
+// The time from a check to the next one, which after the last is the first of the next period.
+pub spec fn Rhythm.gap_after(self, index: Int, next: Rhythm) -> Int {
+  require 0 <= index < @checks and next.checks > 0
+
+  if index + 1 < @checks {
+    @offset(index + 1) - @offset(index)
+  } else {
+    @period + next.offset(0) - @offset(index)
+  }
+}
+
+// While a rhythm repeats, each gap is within a microsecond of an equal share of the period.
+pub proof fn gaps_are_even(rhythm: Rhythm, index: Int) {
+  require 0 <= index < rhythm.checks
+
+  spec gap = rhythm.gap_after(index, rhythm)
+  claim (gap - 1) * rhythm.checks < rhythm.period < (gap + 1) * rhythm.checks
+}
+
+pub spec fn Rhythm.has_enough_for(self, max_gap: Span) -> Bool { @period <= @checks * max_gap }
+
+// Enough checks keep every gap, including the one into another rhythm of the same source.
+pub proof fn gaps_are_kept(rhythm: Rhythm, next: Rhythm, max_gap: Span, index: Int) {
+  require rhythm.has_enough_for(max_gap) and next.has_enough_for(max_gap)
+  require rhythm.phase == next.phase and 0 <= index < rhythm.checks
+
+  claim 0 < rhythm.gap_after(index, next) <= max_gap
+
+  ends_keep_their_parts(rhythm, max_gap)
+  ends_keep_their_parts(next, max_gap)
+}
+
+// The phase splits the promised gap in two. The wait for a period's first check fits in the first
+// part, and the time after its last check fits in the second.
+pub proof fn ends_keep_their_parts(rhythm: Rhythm, max_gap: Span) {
+  require rhythm.has_enough_for(max_gap)
+
+  spec first_part = rhythm.phase * max_gap / whole_gap
+  claim rhythm.checks > 0 and rhythm.offset(0) <= first_part < max_gap
+  claim rhythm.period - rhythm.offset(rhythm.checks - 1) <= max_gap - first_part
+
+  spec rest = whole_gap - rhythm.phase
+  spec shift = rhythm.phase * rhythm.period / whole_gap
+  prove rest * rhythm.period <= rest * rhythm.checks * max_gap
+  prove rest * max_gap <= (max_gap - first_part) * whole_gap
+  prove rest * rhythm.checks * max_gap <= rhythm.checks * (max_gap - first_part) * whole_gap
+  prove rhythm.period - shift <= rhythm.checks * (max_gap - first_part)
+  prove shift <= rhythm.checks * first_part + rhythm.checks - 1
 }
