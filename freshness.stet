@@ -6,7 +6,9 @@
 pub module
 
 import ./evidence { Evidence, weight_left }
-import ./plans { Interval, Request, Weight }
+import ./plans { Request, Weight }
+
+pub type Interval = plans.Interval
 
 pub type Check = plans.Check
 pub type Plan = plans.Plan
@@ -107,6 +109,18 @@ pub fn Planner.changes_per(self, id: Str, span: Duration, now: Moment) -> F64 fa
 // It fails with a Shortfall if the promised gaps need more checks than that.
 pub fn Planner.plan(self, budget: Int, period: Duration, now: Moment) -> Plan
     fails Problem | Shortfall {
+  spec promised = @sources.values().sum(source => plans.checks_promised(source.max_gap, period))
+
+  claim succeeds == (budget >= 0 and period > 0s and promised <= budget)
+  claim if budget >= 0 and period > 0s and promised > budget {
+    fails Shortfall { needed: promised, missing: promised - budget }
+  }
+
+  claim if succeeds { result.period == period and result.spending() <= budget }
+  claim if succeeds {
+    every id, source in @sources { result.provides_for(id, source.max_gap) }
+  }
+
   if budget < 0 { fail Problem.bad_budget }
   if period <= 0s { fail Problem.bad_period }
 

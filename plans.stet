@@ -37,6 +37,9 @@ pub type Plan {
   // The weighted mean of the sources' freshness, or none if no source has any weight.
   pub readonly freshness: F64?,
 }
+  claim every id, share in @shares {
+    share.rhythm.period == @period.micros() and share.rhythm.phase == phase_of(id)
+  }
 
 // A check that's due `offset` after the start of each period. The id is borrowed from the plan.
 pub data Check { id: Str, offset: Duration }
@@ -57,6 +60,21 @@ pub fn Plan.checks(self) -> List<Check> {
 
 pub fn make(requests: [Request], budget: Int, period: Interval) -> Plan fails Shortfall {
   require budget >= 0
+  proved require every j in 0..requests.size {
+    every i in 0..j { requests[i].id != requests[j].id }
+  }
+
+  spec promised = requests.sum(request => checks_promised(request.max_gap, period))
+  claim if promised > budget {
+    fails Shortfall { needed: promised, missing: promised - budget }
+  } else {
+    succeeds
+  }
+
+  claim if succeeds { result.period == period and result.spending() <= budget }
+  claim if succeeds {
+    every request in requests { result.provides_for(request.id, request.max_gap) }
+  }
 
   // Only the weights' ratios matter, and scaling them keeps sums and products in a float's range.
   heaviest = requests.map(request => request.weight).max() else 0.0
@@ -68,6 +86,15 @@ pub fn make(requests: [Request], budget: Int, period: Interval) -> Plan fails Sh
   counts = allocate(demands, budget)
   var shares = Map<Text, Share>()
   for i, request in requests {
+    invariant shares.values().sum(share => share.checks()) <= counts[..i].sum()
+    invariant every j in 0..i {
+      shares.get(requests[j].id) is some(share) and share.checks() == counts[j]
+    }
+
+    invariant every id, share in shares {
+      share.rhythm.period == period.micros() and share.rhythm.phase == phase_of(id)
+    }
+
     shares[request.id] = Share {
       rhythm: Rhythm { period: period.micros(), checks: counts[i], phase: phase_of(request.id) },
       freshness: poisson.freshness(demands[i].changes, counts[i]),
@@ -99,4 +126,21 @@ fn mean_freshness(demands: [Demand], counts: [Count]) -> F64? {
   }
 
   if weights > 0.0 { weighted / weights } else { none }
+}
+
+// The claims above are written in terms of these definitions.
+
+// A period's gaps add up to the period, so no plan could keep the promise with fewer checks.
+pub spec fn checks_promised(max_gap: Interval?, period: Duration) -> Int {
+  gap = max_gap else return 0
+  (period.micros() + gap.micros() - 1) / gap.micros()
+}
+
+pub spec fn Plan.spending(self) -> Int { @shares.values().sum(share => share.checks()) }
+
+// The source is in the plan, and has enough checks for its promise if it has one.
+pub spec fn Plan.provides_for(self, id: Str, max_gap: Interval?) -> Bool {
+  share = @shares.get(id) else return false
+  gap = max_gap else return true
+  share.rhythm.has_enough_for(gap.micros())
 }
