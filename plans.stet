@@ -47,6 +47,17 @@ pub data Check { id: Str, offset: Duration }
 // Lists one period's checks, earliest first. When a period ends, repeat them, or start on a newer
 // plan's. A promise that both plans make is kept across the change, whatever their periods.
 pub fn Plan.checks(self) -> List<Check> {
+  claim result.size == @spending()
+  claim every i in 1..result.size { result[i - 1].offset <= result[i].offset }
+  claim every id, share in @shares {
+    every index in 0..share.checks() { is_listed(result, id, share.rhythm.offset(index)) }
+  }
+
+  claim every check in result {
+    @shares.get(check.id) is some(share)
+      and any index in 0..share.checks() { check.offset.micros() == share.rhythm.offset(index) }
+  }
+
   var checks = List<Check>()
   for id, share in @shares {
     for index in 0..share.rhythm.checks {
@@ -143,4 +154,50 @@ pub spec fn Plan.provides_for(self, id: Str, max_gap: Interval?) -> Bool {
   share = @shares.get(id) else return false
   gap = max_gap else return true
   share.rhythm.has_enough_for(gap.micros())
+}
+
+pub spec fn is_listed(checks: [Check], id: Str, micros: Int) -> Bool {
+  any check in checks { check.id == id and check.offset.micros() == micros }
+}
+
+// A promised source is first checked within its gap, and each of its checks is followed by another
+// within its gap. The next period may repeat the same plan, or start on any other with that
+// promise.
+pub proof fn no_source_waits_too_long(plan: Plan, next: Plan, id: Str, max_gap: Interval) {
+  require plan.provides_for(id, max_gap) and next.provides_for(id, max_gap)
+
+  spec checks = plan.checks()
+  spec next_checks = next.checks()
+  spec gap = max_gap.micros()
+
+  claim is_checked_between(checks, id, -1, gap)
+  claim every check in checks {
+    if check.id == id {
+      is_checked_between(checks, id, check.offset.micros(), check.offset.micros() + gap)
+        or is_checked_between(
+          next_checks,
+          id,
+          -1,
+          check.offset.micros() + gap - plan.period.micros(),
+        )
+    }
+  }
+
+  spec rhythm = plan.shares[id].rhythm
+  spec next_rhythm = next.shares[id].rhythm
+  spacing.ends_keep_their_parts(rhythm, gap)
+  spacing.ends_keep_their_parts(next_rhythm, gap)
+  prove is_listed(checks, id, rhythm.offset(0))
+    and is_listed(next_checks, id, next_rhythm.offset(0))
+  prove every index in 0..rhythm.checks {
+    is_checked_between(checks, id, rhythm.offset(index), rhythm.offset(index) + gap)
+      or is_checked_between(next_checks, id, -1, rhythm.offset(index) + gap - plan.period.micros())
+  } by {
+    spacing.gaps_are_kept(rhythm, next_rhythm, gap, index)
+    prove if index + 1 < rhythm.checks { is_listed(checks, id, rhythm.offset(index + 1)) }
+  }
+}
+
+spec fn is_checked_between(checks: [Check], id: Str, after: Int, latest: Int) -> Bool {
+  any check in checks { check.id == id and after < check.offset.micros() <= latest }
 }
