@@ -27,7 +27,7 @@ fn Demand.worth(self, nth: Int) -> Price {
 // Returns each source's number of checks. Any that would gain nothing are left unspent, and where
 // two gain the same, the earlier source gets its check first.
 pub fn allocate(demands: [Demand], budget: Int) -> List<Count> {
-  require demands.sum(demand => i128(demand.least)) <= budget
+  proved require demands.sum(demand => demand.least) <= budget
 
   claim terminates
   claim result.size == demands.size and result.sum() <= budget

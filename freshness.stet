@@ -5,6 +5,8 @@
 
 pub module
 
+must only panic explicitly
+
 import ./evidence { Evidence, weight_left }
 import ./plans { Request, Weight }
 
@@ -46,6 +48,9 @@ pub Problem is Shown {
 type Source { weight: Weight, max_gap: Interval?, last_check: Moment?, evidence: Evidence }
 
 pub type Planner { starting_interval: Interval, half_life: Interval, sources: Map<Text, Source> }
+  claim every pub method {
+    if fails { identical(self, old self) }
+  }
 
 // Until it's been observed, a source is taken to change once per `starting_interval`. An
 // observation counts for half as much after each `half_life`.
@@ -59,6 +64,10 @@ pub fn Planner.new(starting_interval: Duration = 24h, half_life: Duration = 14 *
 // The weight says how much this source's freshness matters beside the others'. A `max_gap` is a
 // promise that its checks will never be further apart than that.
 pub fn Planner.add(edit self, id: Str, weight: F64 = 1.0, max_gap: Duration? = none) fails Problem {
+  claim succeeds == (not (old self).has(id) and is_weight(weight) and is_max_gap(max_gap))
+  claim if succeeds { @has(id) and @promise_to(id) == max_gap }
+  claim @keeps_other_promises(old self, id)
+
   if @sources.has(id) { fail :duplicate_source(id) }
   @sources[id] = Source {
     weight: checked_weight(id, weight),
@@ -70,18 +79,29 @@ pub fn Planner.add(edit self, id: Str, weight: F64 = 1.0, max_gap: Duration? = n
 
 // Forgets a source, and all that was observed of it.
 pub fn Planner.remove(edit self, id: Str) fails Problem {
+  claim succeeds == (old self).has(id)
+  claim not @has(id) and @keeps_other_promises(old self, id)
+
   if @sources.swap_remove(id) is none { fail :unknown_source(id) }
 }
 
 pub fn Planner.has(self, id: Str) -> Bool { @sources.has(id) }
 
 pub fn Planner.set_weight(edit self, id: Str, weight: F64) fails Problem {
+  claim succeeds == (@has(id) and is_weight(weight))
+  claim if succeeds { @sources[id].weight == weight }
+  claim every any_id: Text { @promise_to(any_id) == (old self).promise_to(any_id) }
+
   edit source = @sources.get(id) else fail :unknown_source(id)
   source.weight = checked_weight(id, weight)
 }
 
 // Makes or changes a promise, or withdraws it if `max_gap` is none.
 pub fn Planner.set_max_gap(edit self, id: Str, max_gap: Duration?) fails Problem {
+  claim succeeds == (@has(id) and is_max_gap(max_gap))
+  claim if succeeds { @promise_to(id) == max_gap }
+  claim @keeps_other_promises(old self, id)
+
   edit source = @sources.get(id) else fail :unknown_source(id)
   source.max_gap = checked_max_gap(id, max_gap)
 }
@@ -89,6 +109,10 @@ pub fn Planner.set_max_gap(edit self, id: Str, max_gap: Duration?) fails Problem
 // Records a check, and whether the source had changed since the last one that was recorded. A
 // source's first check has nothing to be compared with, so only its time is used.
 pub fn Planner.observe(edit self, id: Str, at: Moment, has_changed: Bool) fails Problem {
+  claim succeeds == ((old self).has(id) and not (old self).was_checked_since(id, at))
+  claim if succeeds { @sources[id].last_check == at }
+  claim every any_id: Text { @promise_to(any_id) == (old self).promise_to(any_id) }
+
   edit source = @sources.get(id) else fail :unknown_source(id)
   if source.last_check is some(last_check) {
     // A report that's repeated or out of order would count the same stretch of time twice.
@@ -111,6 +135,7 @@ pub fn Planner.plan(self, budget: Int, period: Duration, now: Moment) -> Plan
     fails Problem | Shortfall {
   spec promised = @sources.values().sum(source => plans.checks_promised(source.max_gap, period))
 
+  claim terminates
   claim succeeds == (budget >= 0 and period > 0s and promised <= budget)
   claim if budget >= 0 and period > 0s and promised > budget {
     fails Shortfall { needed: promised, missing: promised - budget }
@@ -151,4 +176,27 @@ fn checked_weight(id: Str, weight: F64) -> Weight fails Problem {
 fn checked_max_gap(id: Str, max_gap: Duration?) -> Interval? fails Problem {
   gap = try max_gap
   Interval.of(gap) else fail :bad_max_gap(id)
+}
+
+// The claims above are written in terms of these definitions.
+
+spec fn is_weight(weight: F64) -> Bool { weight.is_finite() and weight >= 0.0 }
+
+spec fn is_max_gap(max_gap: Duration?) -> Bool {
+  if max_gap is some(gap) { gap > 0s } else { true }
+}
+
+spec fn Planner.was_checked_since(self, id: Str, at: Moment) -> Bool {
+  @sources.get(id) is some(source) and source.last_check is some(last_check) and last_check >= at
+}
+
+pub spec fn Planner.promise_to(self, id: Str) -> Duration? {
+  source = try @sources.get(id)
+  try source.max_gap
+}
+
+spec fn Planner.keeps_other_promises(self, before: Planner, id: Str) -> Bool {
+  every other: Text {
+    other == id or @promise_to(other) == before.promise_to(other)
+  }
 }

@@ -130,6 +130,8 @@ fn demand_of(request: Request, period: Interval, heaviest: F64) -> Demand {
 }
 
 fn mean_freshness(demands: [Demand], counts: [Count]) -> F64? {
+  require counts.size == demands.size
+
   var weighted = 0.0, weights = 0.0
   for i, demand in demands {
     weighted += demand.weight * poisson.freshness(demand.changes, counts[i])
