@@ -46,9 +46,9 @@ pub fn allocate(demands: [Demand], budget: Int) -> List<Count> {
     return many
   }
 
-  // The budget covers the few checks that are worth more than `dear`, but not the many that are
-  // worth more than `cheap`.
   while dear - cheap > 1 {
+    // The budget covers the few checks that are worth more than `dear`, but not the many that are
+    // worth more than `cheap`.
     invariant cheap < dear and few.sum() <= budget < many.sum()
     invariant are_bought_at(dear, demands, few) and are_bought_at(cheap, demands, many)
     invariant every i in 0..demands.size { few[i] <= many[i] }
@@ -116,7 +116,6 @@ fn top_up(few: [Count], many: [Count], budget: Int) -> List<Count> {
   for i, count in few {
     invariant counts.size == i and counts.sum() + few[i..].sum() + left == budget
     invariant 0 <= left <= many[i..].sum() - few[i..].sum()
-    invariant every j in 0..i { few[j] <= counts[j] <= many[j] }
 
     extra = min(many[i] - count, left)
     counts.push(count + extra)

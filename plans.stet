@@ -188,7 +188,6 @@ pub proof fn no_source_waits_too_long(plan: Plan, next: Plan, id: Str, max_gap: 
   spec rhythm = plan.shares[id].rhythm
   spec next_rhythm = next.shares[id].rhythm
   spacing.ends_keep_their_parts(rhythm, gap)
-  spacing.ends_keep_their_parts(next_rhythm, gap)
   prove is_listed(checks, id, rhythm.offset(0))
     and is_listed(next_checks, id, next_rhythm.offset(0))
   prove every index in 0..rhythm.checks {
@@ -196,7 +195,6 @@ pub proof fn no_source_waits_too_long(plan: Plan, next: Plan, id: Str, max_gap: 
       or is_checked_between(next_checks, id, -1, rhythm.offset(index) + gap - plan.period.micros())
   } by {
     spacing.gaps_are_kept(rhythm, next_rhythm, gap, index)
-    prove if index + 1 < rhythm.checks { is_listed(checks, id, rhythm.offset(index + 1)) }
   }
 }
 

@@ -86,10 +86,5 @@ pub proof fn ends_keep_their_parts(rhythm: Rhythm, max_gap: Span) {
   claim rhythm.period - rhythm.offset(rhythm.checks - 1) <= max_gap - first_part
 
   spec rest = whole_gap - rhythm.phase
-  spec shift = rhythm.phase * rhythm.period / whole_gap
   prove rest * rhythm.period <= rest * rhythm.checks * max_gap
-  prove rest * max_gap <= (max_gap - first_part) * whole_gap
-  prove rest * rhythm.checks * max_gap <= rhythm.checks * (max_gap - first_part) * whole_gap
-  prove rhythm.period - shift <= rhythm.checks * (max_gap - first_part)
-  prove shift <= rhythm.checks * first_part + rhythm.checks - 1
 }
