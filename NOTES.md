@@ -13,3 +13,13 @@
 5. A source's checks are evenly spaced.
 6. An estimate allows for changes that I couldn't see between two checks, and is never zero or infinite.
 7. A call that's refused changes nothing.
+
+## Other rules
+- A source's first observation only records its time, since there's no earlier check to compare it with.
+- An observation must be later than the source's last one. After one that's wrongly dated far ahead, the remedy is to remove the source and add it again.
+- If `now` is before a source's last observation, its evidence is taken as it stood at that observation.
+- A weight is finite and not negative. A source with a weight of 0 gets only its promised checks.
+- A budget may be 0. A period, a maximum gap, a starting interval and a half-life must be longer than 0s.
+- A new or tighter promise runs from the start of the first plan that makes it.
+- Sources are staggered by a hash of their ids, so checks of different sources may fall close together, or at the same moment.
+- The same calls in the same order give the same plan, even where sources are tied.
