@@ -56,6 +56,13 @@ pub type Planner { starting_interval: Interval, half_life: Interval, sources: Ma
 // observation counts for half as much after each `half_life`.
 pub fn Planner.new(starting_interval: Duration = 24h, half_life: Duration = 14 * 24h) -> Planner
     fails Problem {
+  claim succeeds == (starting_interval > 0s and half_life > 0s)
+  claim if succeeds {
+    result.starting_interval == starting_interval
+      and result.half_life == half_life
+      and result.sources.is_empty()
+  }
+
   if starting_interval <= 0s { fail :bad_starting_interval }
   if half_life <= 0s { fail :bad_half_life }
   Planner { starting_interval, half_life, sources: Map() }
@@ -66,7 +73,11 @@ pub fn Planner.new(starting_interval: Duration = 24h, half_life: Duration = 14 *
 pub fn Planner.add(edit self, id: Str, weight: F64 = 1.0, max_gap: Duration? = none) fails Problem {
   claim succeeds == (not (old self).has(id) and is_weight(weight) and is_max_gap(max_gap))
   claim if succeeds { @has(id) and @promise_to(id) == max_gap }
-  claim @keeps_other_promises(old self, id)
+  claim if succeeds {
+    @sources[id].weight == weight and @sources[id].is_unobserved()
+  }
+
+  claim @keeps_all_but(id, old self)
 
   if @sources.has(id) { fail :duplicate_source(id) }
   @sources[id] = Source {
@@ -80,7 +91,7 @@ pub fn Planner.add(edit self, id: Str, weight: F64 = 1.0, max_gap: Duration? = n
 // Forgets a source, and all that was observed of it.
 pub fn Planner.remove(edit self, id: Str) fails Problem {
   claim succeeds == (old self).has(id)
-  claim not @has(id) and @keeps_other_promises(old self, id)
+  claim not @has(id) and @keeps_all_but(id, old self)
 
   if @sources.swap_remove(id) is none { fail :unknown_source(id) }
 }
@@ -89,8 +100,11 @@ pub fn Planner.has(self, id: Str) -> Bool { @sources.has(id) }
 
 pub fn Planner.set_weight(edit self, id: Str, weight: F64) fails Problem {
   claim succeeds == (@has(id) and is_weight(weight))
-  claim if succeeds { @sources[id].weight == weight }
-  claim every any_id: Text { @promise_to(any_id) == (old self).promise_to(any_id) }
+  claim if succeeds {
+    identical(@sources[id], Source { ..(old self).sources[id], weight })
+  }
+
+  claim @keeps_all_but(id, old self)
 
   edit source = @sources.get(id) else fail :unknown_source(id)
   source.weight = checked_weight(id, weight)
@@ -100,7 +114,11 @@ pub fn Planner.set_weight(edit self, id: Str, weight: F64) fails Problem {
 pub fn Planner.set_max_gap(edit self, id: Str, max_gap: Duration?) fails Problem {
   claim succeeds == (@has(id) and is_max_gap(max_gap))
   claim if succeeds { @promise_to(id) == max_gap }
-  claim @keeps_other_promises(old self, id)
+  claim if succeeds {
+    identical(@sources[id], Source { ..(old self).sources[id], max_gap: @sources[id].max_gap })
+  }
+
+  claim @keeps_all_but(id, old self)
 
   edit source = @sources.get(id) else fail :unknown_source(id)
   source.max_gap = checked_max_gap(id, max_gap)
@@ -110,8 +128,15 @@ pub fn Planner.set_max_gap(edit self, id: Str, max_gap: Duration?) fails Problem
 // source's first check has nothing to be compared with, so only its time is used.
 pub fn Planner.observe(edit self, id: Str, at: Moment, has_changed: Bool) fails Problem {
   claim succeeds == ((old self).has(id) and not (old self).was_checked_since(id, at))
-  claim if succeeds { @sources[id].last_check == at }
-  claim every any_id: Text { @promise_to(any_id) == (old self).promise_to(any_id) }
+  claim if succeeds {
+    identical(@sources[id], Source {
+      ..(old self).sources[id],
+      last_check: at,
+      evidence: @sources[id].evidence,
+    })
+  }
+
+  claim @keeps_all_but(id, old self)
 
   edit source = @sources.get(id) else fail :unknown_source(id)
   if source.last_check is some(last_check) {
@@ -195,8 +220,15 @@ pub spec fn Planner.promise_to(self, id: Str) -> Duration? {
   try source.max_gap
 }
 
-spec fn Planner.keeps_other_promises(self, before: Planner, id: Str) -> Bool {
-  every other: Text {
-    other == id or @promise_to(other) == before.promise_to(other)
-  }
+spec fn Source.is_unobserved(self) -> Bool {
+  @last_check is none and identical(@evidence, Evidence.new())
+}
+
+// The settings and all the other sources are just as they were before.
+spec fn Planner.keeps_all_but(self, id: Str, before: Planner) -> Bool {
+  @starting_interval == before.starting_interval
+    and @half_life == before.half_life
+    and every other: Text {
+      other == id or identical(@sources.get(other), before.sources.get(other))
+    }
 }

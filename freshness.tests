@@ -56,6 +56,39 @@ test "a new weight or promise keeps what was observed, and removing the source d
   expect planner.changes_per("news", day, now).is_near(1.0, 1e-9)
 }
 
+test "the first check after a new weight or promise still counts" {
+  var edited = Planner.new(), untouched = Planner.new()
+  edited.add("news")
+  untouched.add("news")
+  last = edited.watch("news", 3, changes_every: 2)
+  _ = untouched.watch("news", 3, changes_every: 2)
+  edited.set_weight("news", each(0.0, 5.0))
+  edited.set_max_gap("news", if each(false, true) { 1h } else { none })
+  expect edited.observe("news", last, true) fails :not_after_last_check("news", last)
+
+  now = last + 1h
+  edited.observe("news", now, true)
+  untouched.observe("news", now, true)
+  expect edited.changes_per("news", day, now) == untouched.changes_per("news", day, now)
+}
+
+test "removing a source leaves the others as if it had never been added" {
+  ids = ["news", "pump", "blog"]
+  gone = ids[each(0..3)]
+  var planner = Planner.new(6h, 2 * day), without = Planner.new(6h, 2 * day)
+  for n, id in ids {
+    max_gap = if id == "pump" { 1h } else { none }
+    planner.add(id, F64(n), max_gap)
+    _ = planner.watch(id, 10, changes_every: n + 1)
+    if id == gone { continue }
+    without.add(id, F64(n), max_gap)
+    _ = without.watch(id, 10, changes_every: n + 1)
+  }
+
+  planner.remove(gone)
+  expect planner == without
+}
+
 test "bad settings are rejected" {
   bad = each(0s, -1s)
   expect Planner.new(starting_interval: bad) fails :bad_starting_interval
