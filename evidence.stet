@@ -39,6 +39,13 @@ pub fn Evidence.add(edit self, gap: Duration, has_changed: Bool, half_life: Dura
   if has_changed { @add_changed(seconds) } else { @quiet_seconds += seconds }
 }
 
+// What `add` leaves, for claims, which can't make a call that edits its argument.
+pub fn Evidence.with_gap(self, gap: Duration, has_changed: Bool, half_life: Duration) -> Evidence {
+  var evidence = self
+  evidence.add(gap, has_changed, half_life)
+  evidence
+}
+
 fn Evidence.add_changed(edit self, seconds: F64) {
   key = seconds.bits() >> (52 - group_bits)
   if @changed.find_where(group => group.key == key) is some(at) {

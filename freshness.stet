@@ -129,11 +129,7 @@ pub fn Planner.set_max_gap(edit self, id: Str, max_gap: Duration?) fails Problem
 pub fn Planner.observe(edit self, id: Str, at: Moment, has_changed: Bool) fails Problem {
   claim succeeds == ((old self).has(id) and not (old self).was_checked_since(id, at))
   claim if succeeds {
-    identical(@sources[id], Source {
-      ..(old self).sources[id],
-      last_check: at,
-      evidence: @sources[id].evidence,
-    })
+    identical(@sources[id], (old self).sources[id].after_check(at, has_changed, @half_life))
   }
 
   claim @keeps_all_but(id, old self)
@@ -150,6 +146,11 @@ pub fn Planner.observe(edit self, id: Str, at: Moment, has_changed: Bool) fails 
 
 // Estimates how many times a source changes in a span of time, as things stand at `now`.
 pub fn Planner.changes_per(self, id: Str, span: Duration, now: Moment) -> F64 fails Problem {
+  claim succeeds == @has(id)
+  claim if succeeds {
+    identical(result, @estimate(@sources[id], now) * span.float_seconds())
+  }
+
   source = @sources.get(id) else fail :unknown_source(id)
   @rate_of(source, now) * span.float_seconds()
 }
@@ -190,6 +191,8 @@ pub fn Planner.plan(self, budget: Int, period: Duration, now: Moment) -> Plan
 // Evidence goes on fading while a source isn't checked. So the estimate for one that was abandoned
 // drifts back toward the starting one, and it gets another try.
 fn Planner.rate_of(self, source: Source, now: Moment) -> F64 {
+  claim identical(result, @estimate(source, now))
+
   age = if source.last_check is some(at) and at < now { now - at } else { 0s }
   source.evidence.rate(@starting_interval, weight_left(age, @half_life))
 }
@@ -222,6 +225,23 @@ pub spec fn Planner.promise_to(self, id: Str) -> Duration? {
 
 spec fn Source.is_unobserved(self) -> Bool {
   @last_check is none and identical(@evidence, Evidence.new())
+}
+
+// A check adds the whole gap since the last one to the evidence, if there was a last one.
+spec fn Source.after_check(self, at: Moment, has_changed: Bool, half_life: Duration) -> Source {
+  previous = @last_check else return Source { ..self, last_check: at }
+  Source {
+    ..self,
+    last_check: at,
+    evidence: @evidence.with_gap(at - previous, has_changed, half_life),
+  }
+}
+
+// A source's changes per second, by the caller's settings. Its evidence has been fading since its
+// last check.
+spec fn Planner.estimate(self, source: Source, now: Moment) -> F64 {
+  age = max(now - (source.last_check else now), 0s)
+  source.evidence.rate(@starting_interval, weight_left(age, @half_life))
 }
 
 // The settings and all the other sources are just as they were before.
