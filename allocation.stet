@@ -33,10 +33,7 @@ pub fn allocate(demands: [Demand], budget: Int) -> List<Count> {
   claim result.size == demands.size and result.sum() <= budget
   claim every i, demand in demands { demand.least <= result[i] <= demand.most }
 
-  // All sources stop at one price, and some of the budget is left only if that price is nothing.
-  claim any price: Price {
-    stops_at(price, demands, result) and (price == free or result.sum() == budget)
-  }
+  claim stops_at_one_price(demands, result, budget)
 
   var cheap = free, dear = Price.max_value()
   var few: List<Count> = demands.map(demand => demand.least)
@@ -49,7 +46,7 @@ pub fn allocate(demands: [Demand], budget: Int) -> List<Count> {
   while dear - cheap > 1 {
     // The budget covers the few checks that are worth more than `dear`, but not the many that are
     // worth more than `cheap`.
-    invariant cheap < dear and few.sum() <= budget < many.sum()
+    invariant free <= cheap < dear and few.sum() <= budget < many.sum()
     invariant are_bought_at(dear, demands, few) and are_bought_at(cheap, demands, many)
     invariant every i in 0..demands.size { few[i] <= many[i] }
     decreases dear - cheap
@@ -140,6 +137,22 @@ spec fn Demand.ends_by(self, price: Price, count: Count) -> Bool {
 spec fn are_bought_at(price: Price, demands: [Demand], counts: [Count]) -> Bool {
   counts.size == demands.size and every i, demand in demands {
     demand.reaches(price, counts[i]) and demand.ends_by(price, counts[i])
+  }
+}
+
+// The counts pay for every promise, and fit the budget.
+pub spec fn is_allowed(demands: [Demand], counts: [Count], budget: Int) -> Bool {
+  counts.size == demands.size
+    and counts.sum() <= budget
+    and every i, demand in demands { demand.least <= counts[i] <= demand.most }
+}
+
+// All sources stop at one price, and some of the budget is left only if that price is nothing.
+pub spec fn stops_at_one_price(demands: [Demand], counts: [Count], budget: Int) -> Bool {
+  nothing = 0.0.ordered_bits()
+  is_allowed(demands, counts, budget) and any price: Price {
+    stops_at(price, demands, counts)
+      and (price == nothing or (price > nothing and counts.sum() == budget))
   }
 }
 

@@ -172,6 +172,11 @@ pub fn Planner.plan(self, budget: Int, period: Duration, now: Moment) -> Plan
     every id, source in @sources { result.provides_for(id, source.max_gap) }
   }
 
+  // It's made for the caller's weights and the estimates at `now`, and has no other sources.
+  spec wanted = @requests_at(now)
+  claim if succeeds { plans.is_shared_by_gain(result, wanted, budget) }
+  claim if succeeds { plans.reports_on(result, wanted) }
+
   if budget < 0 { fail Problem.bad_budget }
   if period <= 0s { fail Problem.bad_period }
 
@@ -242,6 +247,16 @@ spec fn Source.after_check(self, at: Moment, has_changed: Bool, half_life: Durat
 spec fn Planner.estimate(self, source: Source, now: Moment) -> F64 {
   age = max(now - (source.last_check else now), 0s)
   source.evidence.rate(@starting_interval, weight_left(age, @half_life))
+}
+
+// Every source, with the weight and the promise that it was given, and its estimate at `now`.
+spec fn Planner.requests_at(self, now: Moment) -> [Request] {
+  @sources.entry_list().map(entry => Request {
+    id: entry.key,
+    weight: entry.value.weight,
+    max_gap: entry.value.max_gap,
+    rate: @estimate(entry.value, now),
+  })
 }
 
 // The settings and all the other sources are just as they were before.

@@ -141,6 +141,13 @@ test "only the ratios of weights matter" {
   expect plan.freshness is some(mean) and mean.is_near(0.9707, 1e-4)
 }
 
+test "however light a source is, it gets the checks that no other can use" {
+  var planner = Planner.new()
+  planner.add("news")
+  planner.add("blog", weight: each(1e-5, 1e-200))
+  expect counts(planner.plan(15, 10us, start)).sum() == 15
+}
+
 test "with no weight, only promised checks are made" {
   var planner = Planner.new()
   expect planner.plan(10, day, start).freshness is none

@@ -87,6 +87,9 @@ pub fn make(requests: [Request], budget: Int, period: Interval) -> Plan fails Sh
     every request in requests { result.provides_for(request.id, request.max_gap) }
   }
 
+  claim if succeeds { is_shared_by_gain(result, requests, budget) }
+  claim if succeeds { reports_on(result, requests) }
+
   // Only the weights' ratios matter, and scaling them keeps sums and products in a float's range.
   heaviest = requests.map(request => request.weight).max() else 0.0
   demands = requests.map(request => demand_of(request, period, heaviest))
@@ -100,6 +103,12 @@ pub fn make(requests: [Request], budget: Int, period: Interval) -> Plan fails Sh
     invariant shares.values().sum(share => share.checks()) <= counts[..i].sum()
     invariant every j in 0..i {
       shares.get(requests[j].id) is some(share) and share.checks() == counts[j]
+    }
+
+    invariant shares.size == i and every j in i..requests.size { not shares.has(requests[j].id) }
+    invariant every j in 0..i {
+      shares.get(requests[j].id) is some(share)
+        and identical(share.freshness, poisson.freshness(demands[j].changes, counts[j]))
     }
 
     invariant every id, share in shares {
@@ -156,6 +165,39 @@ pub spec fn Plan.provides_for(self, id: Str, max_gap: Interval?) -> Bool {
   share = @shares.get(id) else return false
   gap = max_gap else return true
   share.rhythm.has_enough_for(gap.micros())
+}
+
+// What the search should be asked for. A source's weight is relative to the heaviest, and its
+// changes and its limits are those of this period.
+spec fn demands_for(requests: [Request], period: Interval) -> [Demand] {
+  heaviest = requests.map(request => request.weight).max() else 0.0
+  requests.map(request => Demand {
+    weight: if heaviest > 0.0 { request.weight / heaviest } else { 0.0 },
+    changes: request.rate * period.float_seconds(),
+    least: checks_promised(request.max_gap, period),
+    most: period.micros(),
+  })
+}
+
+spec fn counts_for(requests: [Request], plan: Plan) -> [Count] {
+  requests.map(request => plan.shares.get(request.id)?.rhythm.checks else 0)
+}
+
+// The plan's checks go where they gain the most weighted freshness.
+pub spec fn is_shared_by_gain(plan: Plan, requests: [Request], budget: Int) -> Bool {
+  period = Interval.of(plan.period) else return false
+  allocation.stops_at_one_price(demands_for(requests, period), counts_for(requests, plan), budget)
+}
+
+// The plan has just these sources, each with the freshness that its own rate and checks give it.
+pub spec fn reports_on(plan: Plan, requests: [Request]) -> Bool {
+  plan.shares.size == requests.size and every request in requests {
+    plan.shares.get(request.id) is some(share)
+      and identical(
+        share.freshness,
+        poisson.freshness(request.rate * plan.period.float_seconds(), share.checks()),
+      )
+  }
 }
 
 pub spec fn is_listed(checks: [Check], id: Str, micros: Int) -> Bool {

@@ -9,55 +9,107 @@ type Small = Int where 0 <= it <= 12
 type Hours = Int where 6 <= it <= 30
 data Drawn { weight: Small, max_gap: Hours?, minutes_apart: u8, changes: List<Bool> }
 
+// All of a test's times are scaled alike, so a period lasts from under a second to several years.
+table Scale | hour: Duration {
+  real      | 1h
+  fast      | 6ms
+  slow      | 1000h
+}
+
+type PeriodHours = Int where 1 <= it <= 48
+data Timing { scale: Scale, period: PeriodHours }
+
 // A source as the exhaustive search sees it.
-data Known { weight: F64, max_gap: Duration?, changes_per_day: F64 }
+data Known { weight: F64, max_gap: Duration?, changes_per_period: F64 }
 
 fn Known.value(self, checks: Int) -> F64 {
   if checks == 0 { return 0.0 }
-  x = @changes_per_day / F64(checks)
-  @weight * (1.0 - (-x).exp()) / x
+  x = @changes_per_period / F64(checks)
+  @weight * -(-x).expm1() / x
 }
 
-// Tries every way of giving out up to `budget` checks a day that keeps the promises.
-fn best_value(sources: [Known], budget: Int) -> F64 {
+// Tries every way of giving out up to `budget` checks a period that keeps the promises.
+fn best_value(sources: [Known], budget: Int, period: Duration) -> F64 {
   first = sources.first() else return 0.0
   var best = -F64.infinity()
   for checks in 0..=budget {
-    if first.max_gap is some(gap) and gap * checks < day { continue }
-    best = max(best, first.value(checks) + best_value(sources[1..], budget - checks))
+    if first.max_gap is some(gap) and gap * checks < period { continue }
+    best = max(best, first.value(checks) + best_value(sources[1..], budget - checks, period))
   }
 
   best
 }
 
-test "no plan that keeps the promises is fresher" (drawn: [Drawn; 3], spare: Small) {
-  var planner = Planner.new()
+test "no plan that keeps the promises is fresher" (
+  drawn: [Drawn; 3],
+  spare: Small,
+  timing: Timing,
+) {
+  hour = timing.scale.hour
+  period = hour * timing.period
+  var planner = Planner.new(starting_interval: hour * 24, half_life: hour * 14 * 24)
   for n, one in drawn {
-    planner.add("{n}", F64(one.weight), one.max_gap.map(hours => hours * 1h))
-    gap = (Int(one.minutes_apart) + 1) * 7m
+    planner.add("{n}", F64(one.weight), one.max_gap.map(hours => hour * hours))
+    gap = hour / 60 * 7 * (Int(one.minutes_apart) + 1)
     for i, has_changed in one.changes {
       planner.observe("{n}", start - gap * (one.changes.size - i), has_changed)
     }
   }
 
-  budget = drawn.sum(one => one.max_gap.map(hours => 24.ceil_div(hours)) else 0) + spare
-  plan = planner.plan(budget, day, start)
+  budget = drawn.sum(one => one.max_gap.map(hours => timing.period.ceil_div(hours)) else 0) + spare
+  plan = planner.plan(budget, period, start)
 
   var sources = List<Known>(), value = 0.0
   for n, one in drawn {
     source = Known {
       weight: F64(one.weight),
-      max_gap: one.max_gap.map(hours => hours * 1h),
-      changes_per_day: planner.changes_per("{n}", day, start),
+      max_gap: one.max_gap.map(hours => hour * hours),
+      changes_per_period: planner.changes_per("{n}", period, start),
     }
 
-    value += source.value(plan.checks().count(check => check.id == "{n}"))
+    own_value = source.value(plan.checks().count(check => check.id == "{n}"))
+    expect (plan.shares["{n}"].freshness * source.weight).is_near(own_value, 1e-9)
+    value += own_value
     sources.push(source)
   }
 
-  expect value.is_near(best_value(sources, budget), 1e-9)
+  expect value.is_near(best_value(sources, budget, period), 1e-9)
+  expect (plan.freshness is none) == drawn.all(one => one.weight == 0)
   if plan.freshness is some(mean) {
     expect (mean * F64(drawn.sum(one => one.weight))).is_near(value, 1e-9)
+  }
+}
+
+// Plans of this size are out of an exhaustive search's reach.
+test "moving checks between two sources of a large plan makes it no fresher" {
+  period = each(90s, day, 30 * day)
+  budget = each(300, 20_000, 5_000_000)
+  var planner = Planner.new(), rng = random.new(5), sources = List<Known>()
+  for n in 0..60 {
+    weight = 10.0.pow(-8.0 * rng.float())
+    max_gap = if n % 6 == 0 { period / (1 + rng.below(20)) } else { none }
+    planner.add("{n}", weight, max_gap)
+    gap = period / 100 * (1 << rng.below(12))
+    for i in 0..20 {
+      planner.observe("{n}", start - gap * (20 - i), rng.chance(0.5))
+    }
+
+    changes_per_period = planner.changes_per("{n}", period, start)
+    sources.push(Known { weight, max_gap, changes_per_period })
+  }
+
+  plan = planner.plan(budget, period, start)
+  counts = List.filled_by(sources.size, n => plan.shares["{n}"].checks())
+  expect counts.sum() == budget
+  for from, giver in sources {
+    moved = 1 + counts[from] / 100
+    left = counts[from] - moved
+    if left < 0 or (giver.max_gap is some(gap) and gap * left < period) { continue }
+    lost = giver.value(counts[from]) - giver.value(left)
+    for to, taker in sources {
+      gained = taker.value(counts[to] + moved) - taker.value(counts[to])
+      expect gained <= lost + 1e-15 * (giver.weight + taker.weight)
+    }
   }
 }
 
