@@ -4,6 +4,8 @@
 // paid for, buys every check that gains more than some price and none that gains less. A binary
 // search finds that price, in a time that hardly depends on the size of the budget.
 
+part proofs/most_gain
+
 import ./poisson
 
 // A number of checks in one period, which can't be more than the period has microseconds.

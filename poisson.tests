@@ -32,6 +32,24 @@ test "each check gains less than the one before, up to rounding" {
   expect 0.0 < gain(changes, nth + 1) <= gain(changes, nth) * (1.0 + 1e-11)
 }
 
+// A number from 1 to 2^60, with each size as likely as any other.
+type Doublings = Int where 0 <= it <= 59
+data Magnitude { doublings: Doublings, fraction: u8 }
+
+fn Magnitude.value(self) -> Int { Int((i128(256 + Int(@fraction)) << @doublings) >> 8) }
+
+// This is what proofs/most_gain.stet assumes, of any two checks and not just of neighbors.
+test "no check gains more than an earlier one" (
+  pace: Magnitude,
+  nth: Magnitude,
+  skipped: Magnitude,
+) {
+  changes = F64(pace.value()) * each(1e-20, 1e-9, 10.0)
+  earlier = gain(changes, nth.value())
+  later = gain(changes, nth.value() + skipped.value())
+  expect 0.0 < later <= min(earlier * (1.0 + 1e-11), earlier + 1e-15)
+}
+
 // These values were worked out to 60 digits.
 test "a tiny gain keeps its precision" {
   expect (gain(1.0, 1_000_000_000) / 5.000000001666666e-19).is_near(1.0, 1e-12)
