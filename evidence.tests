@@ -59,6 +59,28 @@ test "memory doesn't grow with the number of checks" {
   expect evidence.changed.size == 1
 }
 
+test "memory doesn't keep gaps that have faded away" {
+  var evidence = Evidence.new()
+  for minutes in 1..=1000 { evidence.add(minutes * 1m, true, day) }
+  for _ in 0..40 { evidence.add(day, false, day) }
+  expect evidence.changed.size < 5
+}
+
+test "grouping gaps of nearly the same length hardly changes the estimate" {
+  // Where every check finds a change, the estimate depends most on the gaps' exact lengths.
+  shortest = each(1024, 1100, 1500)
+  longest = shortest + shortest / each(2, 3, 5, 9, 17, 33)
+  var evidence = Evidence.new(), history = List<Seen>()
+  for i in 0..200 {
+    minutes = Minutes(if i % 2 == 0 { shortest } else { longest })
+    evidence.add(minutes * 1m, true, ages)
+    history.push(Seen { minutes, has_changed: true })
+  }
+
+  expected = plain_rate(history, 24.0 * 60.0, F64.infinity())
+  expect is_within(evidence.rate(day, 1.0) * 60.0, expected, 0.003)
+}
+
 test "the estimate is a positive, finite root at the ends of every range" {
   longest = (1 << 60) * 1us
   gap = each(1us, 1h, longest)
@@ -72,6 +94,31 @@ test "the estimate is a positive, finite root at the ends of every range" {
   rate = evidence.rate(usual, kept)
   expect rate > 0.0 and rate.is_finite()
   expect evidence.score(rate, usual.float_seconds(), kept).0.abs() < 1e-9
+}
+
+// A length of time from 1us to the longest there is, with each size as likely as any other.
+type Doublings = Int where 0 <= it <= 60
+
+fn doubled(times: Doublings) -> Duration { (1 << times) * 1us }
+
+data Times { usual: Doublings, half_life: Doublings, age: Doublings }
+
+test "the estimate is a positive, finite root after any gaps" (
+  gaps: List<(Doublings, Bool)>,
+  times: Times,
+) {
+  half_life = doubled(times.half_life)
+  var evidence = Evidence.new()
+  for (gap, has_changed) in gaps { evidence.add(doubled(gap), has_changed, half_life) }
+
+  usual = doubled(times.usual)
+  kept = weight_left(doubled(times.age), half_life)
+  rate = evidence.rate(usual, kept)
+  expect rate > 0.0 and rate.is_finite()
+
+  // The score changes its sign here, so the search didn't stop early where it's merely flat.
+  expect evidence.score(rate * (1.0 - 1e-5), usual.float_seconds(), kept).0 > 0.0
+  expect evidence.score(rate * (1.0 + 1e-5), usual.float_seconds(), kept).0 < 0.0
 }
 
 type Minutes = Int where 1 <= it <= 5000
