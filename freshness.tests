@@ -118,6 +118,25 @@ test "a bad call is rejected, and changes nothing" {
   expect planner == before
 }
 
+test "a refusal says what was wrong, and with which source" {
+  expect "{Problem.unknown_source("a")}" == "there's no source called a"
+  expect "{Problem.duplicate_source("a")}" == "there's already a source called a"
+  expect "{Problem.bad_weight("a")}" == "the weight of a must be a finite number, and 0 or more"
+  expect "{Problem.bad_max_gap("a")}" == "the maximum gap of a must be longer than 0s"
+  expect "{Problem.not_after_last_check("a", start)}" == "a check of a must be later than {start}"
+  expect "{Problem.bad_starting_interval}" == "the starting interval must be longer than 0s"
+  expect "{Problem.bad_half_life}" == "the half-life must be longer than 0s"
+  expect "{Problem.bad_budget}" == "the budget must be 0 checks or more"
+  expect "{Problem.bad_period}" == "the period must be longer than 0s"
+}
+
+test "an estimate is in proportion to its span, even one that's zero or negative" {
+  var planner = Planner.new(starting_interval: 1s)
+  planner.add("news")
+  millis = each(-1500, 0, 1, 1500)
+  expect planner.changes_per("news", millis * 1ms, start).is_near(F64(millis) / 1000.0, 1e-9)
+}
+
 fn counts(plan: Plan) -> List<Int> { plan.shares.map((_, share) => share.checks()) }
 
 test "a plan reports each source's checks and freshness, and their weighted mean" {
@@ -139,6 +158,19 @@ test "only the ratios of weights matter" {
   plan = planner.plan(30, day, start)
   expect counts(plan) == [10, 20]
   expect plan.freshness is some(mean) and mean.is_near(0.9707, 1e-4)
+}
+
+fn tied_sources() -> Planner {
+  var planner = Planner.new()
+  for n in 0..30 { planner.add("{n}") }
+  planner.remove("7")
+  planner
+}
+
+test "the same calls give the same plan, even where sources are tied" {
+  first = tied_sources().plan(40, day, start)
+  second = tied_sources().plan(40, day, start)
+  expect first.checks().size == 40 and first.checks() == second.checks()
 }
 
 test "however light a source is, it gets the checks that no other can use" {

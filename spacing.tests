@@ -15,11 +15,14 @@ test "the longest period doesn't overflow" {
 
 test "phases stay the same from one release to the next" {
   expect phase_of("news") == 2_820_864_519
+  expect phase_of("") == 2_238_767_700
+  expect phase_of("https://example.com/Café/feeds/all.xml?page=2") == 2_315_196_077
 }
 
 test "similar ids are spread through the period" {
+  prefix = each("sensor-", "https://example.com/feeds/".repeat(4))
   var tenths = [0; 10]
-  for n in 0..10_000 { tenths[phase_of("sensor-{n}") * 10 / whole_gap] += 1 }
+  for n in 0..10_000 { tenths[phase_of("{prefix}{n}") * 10 / whole_gap] += 1 }
   expect tenths.all(count => 900 <= count <= 1100)
 }
 
