@@ -26,8 +26,9 @@ pub proof fn no_allocation_gains_more(
     }
   } by {
     all_trade_at(price, demands, counts, other, rounding, demands.size)
+
+    // Either the price is nothing, or the budget is spent and the other can't have more checks.
     prove amount(price) * (other.sum() - counts.sum()) <= 0
-    prove rounding * (other.sum() + counts.sum()) <= 2 * budget * rounding
   }
 }
 
@@ -71,10 +72,7 @@ proof fn amounts_keep_order(low: Price, high: Price) {
 
   claim if low <= high { amount(low) <= amount(high) }
 
-  if low < high {
-    amounts_keep_order(low, high - 1)
-    prove amount(high - 1) <= amount(high)
-  }
+  if low < high { amounts_keep_order(low, high - 1) }
 }
 
 // Among the first `size` sources, a check that's added gains at most the price, and one that's
