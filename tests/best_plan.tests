@@ -101,6 +101,15 @@ test "moving checks between two sources of a large plan makes it no fresher" {
   plan = planner.plan(budget, period, start)
   counts = List.filled_by(sources.size, n => plan.shares["{n}"].checks())
   expect counts.sum() == budget
+
+  var value = 0.0, weights = 0.0
+  for n, source in sources {
+    value += source.value(counts[n])
+    weights += source.weight
+  }
+
+  expect plan.freshness is some(mean) and mean.is_near(value / weights, 1e-12)
+
   for from, giver in sources {
     moved = 1 + counts[from] / 100
     left = counts[from] - moved
