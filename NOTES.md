@@ -13,11 +13,14 @@
 5. A source's checks are evenly spaced.
 6. An estimate allows for changes that I couldn't see between two checks, and is never zero or infinite.
 7. A call that's refused changes nothing.
+8. Changing or removing one source leaves the others alone, and a new weight or promise loses nothing that was observed.
+9. Estimates and plans go by the starting interval, the half-life and the period that I gave.
 
 ## Other rules
 - A source's first observation only records its time, since there's no earlier check to compare it with.
 - An observation must be later than the source's last one. After one that's wrongly dated far ahead, the remedy is to remove the source and add it again.
 - If `now` is before a source's last observation, its evidence is taken as it stood at that observation.
+- `changes_per` is in proportion to its span, so it's 0 for a span of 0s, and negative for a negative one.
 - A weight is finite and not negative. A source with a weight of 0 gets only its promised checks.
 - A budget may be 0. A period, a maximum gap, a starting interval and a half-life must be longer than 0s.
 - A new or tighter promise runs from the start of the first plan that makes it.

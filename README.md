@@ -66,11 +66,19 @@ Planning 10 million checks for a million sources takes about 5 seconds, and list
 - A promised source is first checked within its maximum gap, and never waits longer than that for its next check. That holds when the plan repeats, and when any other plan with that promise takes over at a period's end.
 - With a valid budget and period, planning is refused exactly when the promises need more checks than the budget has, and the shortfall is exact.
 - While a plan repeats, each of a source's gaps is within a microsecond of an equal share of the period.
-- Provided that each check of a source gains no more than the one before, the search stops every source at one common cut-off for that gain, apart from promised checks and the limit of one check a microsecond. It leaves budget unspent only if the cut-off is zero.
-- A rejected call changes nothing. A promise stays until you change it or remove its source.
+- A plan has all of your sources and no others. It's made from your weights and promises, its own period, and the estimates that `changes_per` gives at `now`. Each share's `freshness` is the formula's value for that source's estimate and checks.
+- No other whole numbers of checks that fit the budget and keep the promises gain more weighted freshness in total, up to rounding, with at most one check a microsecond for each source. This assumes that a source's later checks gain no more than its earlier ones. If rounding lets one gain up to `r` more, the plan is within `2 * budget * r` of the best. What a check gains is taken from the code (proofs/most_gain.stet).
+- A planner keeps the starting interval and the half-life that you gave it, and passes them to every estimate. A source's first observation only records its time, and each later one adds the whole gap since the last to that source's evidence. The arithmetic on that evidence is only tested.
+- A call changes only what it names. `set_weight` and `set_max_gap` keep the rest of the source, including its evidence and the time of its last check. `observe` keeps its weight and its promise. No call on one source changes another, or the settings, and a source that's added starts with nothing observed.
+- Calls are rejected only for the bad input that `Problem` lists, or for a shortfall, and a rejected call changes nothing.
 - No index goes out of range and no integer overflows.
 
+The proofs assume that memory doesn't run out.
+
 ## What's only tested
-- That a plan has the best weighted freshness, up to rounding. This covers the weights and rates that the search is given, and that gains diminish. Plans are compared with an exhaustive search.
-- The formulas for freshness and for what a check gains, against simulated sources and high-precision values.
-- The estimates and their fading, against simulated sources and a plain version that keeps every observation.
+- The formulas for freshness and for what a check gains, against simulated sources and high-precision values. Tests also find that gains are positive and diminish, with an `r` of at most 1e-15 where the heaviest weight is 1.
+- That the most gain means the freshest plan, which rests on those formulas and on weighting them. Small plans are compared with an exhaustive search, for periods from milliseconds to years. In large ones, moving checks between two sources mustn't help.
+- The weighted mean in `plan.freshness`.
+- The estimates and their fading, against simulated sources and a plain version that keeps every observation, with varied settings and edits. That an estimated rate is never zero or infinite is tested on gaps and settings from a microsecond to the longest Duration.
+- The default settings, which `Problem` a rejected call gives, and its message.
+- That sources are staggered, in the same way from one release to the next.
