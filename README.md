@@ -5,12 +5,23 @@ Add it to your program with `stet add PATH/TO/THIS/FOLDER polling/freshness`.
 
 ```stet
 import clock
-import polling/freshness { Planner }
+import polling/freshness { Plan, Planner }
 
 // Fetch the source here, and say whether it differs from your last copy.
 fn refresh(id: Str) -> Bool {
   Console.print("checking {id}")
   false
+}
+
+// Makes one period's checks. Returns when the next period starts, or none if it's time to stop.
+fn follow(plan: Plan, start: Moment, edit planner: Planner) -> Moment? {
+  for check in plan.checks() {
+    if clock.sleep_until(start + check.offset) is not :woke { return none }
+    planner.observe(check.id, Clock.now(), refresh(check.id))
+  }
+
+  // The next plan starts where this period ends, unless we've fallen behind.
+  max(start + plan.period, Clock.now())
 }
 
 fn main() {
@@ -22,13 +33,7 @@ fn main() {
   var start = Clock.now()
   loop {
     plan = planner.plan(budget: 20, period: 1m, now: start)
-    for check in plan.checks() {
-      if clock.sleep_until(start + check.offset) is not :woke { return }
-      planner.observe(check.id, Clock.now(), refresh(check.id))
-    }
-
-    // The next plan starts where this period ends, unless we've fallen behind.
-    start = max(start + plan.period, Clock.now())
+    start = follow(plan, start, edit planner) else return
   }
 }
 ```

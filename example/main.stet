@@ -1,0 +1,33 @@
+// This is README.md's example, which a test keeps the same from `refresh` on.
+import clock
+import freshness { Plan, Planner }
+
+// Fetch the source here, and say whether it differs from your last copy.
+fn refresh(id: Str) -> Bool {
+  Console.print("checking {id}")
+  false
+}
+
+// Makes one period's checks. Returns when the next period starts, or none if it's time to stop.
+fn follow(plan: Plan, start: Moment, edit planner: Planner) -> Moment? {
+  for check in plan.checks() {
+    if clock.sleep_until(start + check.offset) is not :woke { return none }
+    planner.observe(check.id, Clock.now(), refresh(check.id))
+  }
+
+  // The next plan starts where this period ends, unless we've fallen behind.
+  max(start + plan.period, Clock.now())
+}
+
+fn main() {
+  var planner = Planner.new()
+  planner.add("news", weight: 5.0)
+  planner.add("blog")
+  planner.add("alerts", max_gap: 10s)
+
+  var start = Clock.now()
+  loop {
+    plan = planner.plan(budget: 20, period: 1m, now: start)
+    start = follow(plan, start, edit planner) else return
+  }
+}

@@ -1,0 +1,20 @@
+import system { FakeStdout }
+
+with Console = FakeStdout.new()
+
+const readme: Str = embed "../README.md"
+const source: Str = embed "main.stet"
+
+test "README.md shows this program" {
+  (_, after_imports) = source.cut_text("\n\n")
+  expect after_imports is some(code) and readme.contains("\n\n{code}```")
+}
+
+test "following a plan makes its checks, and the next starts where its period ends" {
+  var planner = Planner.new()
+  planner.add("alerts", max_gap: 10s)
+  start = Clock.now()
+  expect follow(planner.plan(6, 1m, start), start, edit planner) == start + 1m
+  expect Console.out.utf8_lossy() == "checking alerts\n".repeat(6)
+  expect start + 50s <= Clock.now() < start + 1m
+}
