@@ -18,3 +18,15 @@ test "following a plan makes its checks, and the next starts where its period en
   expect Console.out.utf8_lossy() == "checking alerts\n".repeat(6)
   expect start + 50s <= Clock.now() < start + 1m
 }
+
+test "a source that's added after a spell with no sources is checked promptly" {
+  var planner = Planner.new(), start = Clock.now()
+  for _ in 0..1000 {
+    start = follow(planner.plan(20, 1m, start), start, edit planner) else panic("nothing cancels")
+  }
+
+  // Its promise runs from the next plan's start, which is at most a period away.
+  planner.add("alerts", max_gap: 10s)
+  [first, ..] = planner.plan(20, 1m, start).checks() else panic("it has a promise")
+  expect start + first.offset - Clock.now() <= 1m + 10s
+}
