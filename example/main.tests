@@ -30,3 +30,23 @@ test "a source that's added after a spell with no sources is checked promptly" {
   [first, ..] = planner.plan(20, 1m, start).checks() else panic("it has a promise")
   expect start + first.offset - Clock.now() <= 1m + 10s
 }
+
+type Small = Int where 0 <= it <= 3
+type Seconds = Int where 1 <= it <= 100
+
+// What one period's plan is made from.
+data Turn { sources: Small, weight: Small, budget: Small, period: Seconds }
+
+test "the loop keeps pace with the clock, whatever its plans hold" (turns: List<Turn>) {
+  var start = Clock.now()
+  for turn in turns {
+    var planner = Planner.new()
+    for n in 0..turn.sources { planner.add("{n}", F64(turn.weight)) }
+
+    plan = planner.plan(turn.budget, turn.period * 1s, start)
+    next = follow(plan, start, edit planner) else panic("nothing cancels")
+    expect next == start + plan.period
+    expect Clock.now() <= next <= Clock.now() + plan.period
+    start = next
+  }
+}
