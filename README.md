@@ -15,6 +15,9 @@ fn refresh(id: Str) -> Bool {
 
 // Makes one period's checks. Returns when the next period starts, or none if it's time to stop.
 fn follow(plan: Plan, start: Moment, edit planner: Planner) -> Moment? {
+  // A plan may have no checks to wait for, and the loop mustn't run ahead of the clock.
+  if clock.sleep_until(start) is not :woke { return none }
+
   for check in plan.checks() {
     if clock.sleep_until(start + check.offset) is not :woke { return none }
     planner.observe(check.id, Clock.now(), refresh(check.id))
