@@ -31,6 +31,16 @@ test "a source that's added after a spell with no sources is checked promptly" {
   expect start + first.offset - Clock.now() <= 1m + 10s
 }
 
+test "the loop carries on after the program was held up for a whole period" {
+  var planner = Planner.new()
+  planner.add("news")
+  start = Clock.now()
+  plan = planner.plan(2, 1s, start)
+  _ = Timer.sleep(5s)
+  expect follow(plan, start, edit planner) == start + 5s
+  expect Console.out.utf8_lossy() == "checking news\n".repeat(2)
+}
+
 type Small = Int where 0 <= it <= 3
 type Seconds = Int where 1 <= it <= 100
 
