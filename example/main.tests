@@ -60,3 +60,22 @@ test "the loop keeps pace with the clock, whatever its plans hold" (turns: List<
     start = next
   }
 }
+
+// How long the program is held up, and how far the clock was set back after the last checks.
+data Upset { delay: Seconds?, set_back: Seconds? }
+
+test "every planned check is made, whatever the clock does" (turn: Turn, upset: Upset) {
+  var planner = Planner.new()
+  start = Clock.now()
+  for n in 0..turn.sources {
+    planner.add("{n}", F64(turn.weight))
+    if upset.set_back is some(seconds) { planner.observe("{n}", start + seconds * 1s, false) }
+  }
+
+  plan = planner.plan(turn.budget, turn.period * 1s, start)
+  if upset.delay is some(seconds) { _ = Timer.sleep(seconds * 1s) }
+
+  next = follow(plan, start, edit planner) else panic("nothing cancels")
+  expect next >= start + plan.period and next >= Clock.now()
+  expect Console.out.utf8_lossy() == plan.checks().map(check => "checking {check.id}\n").join("")
+}
