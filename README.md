@@ -20,7 +20,9 @@ fn follow(plan: Plan, start: Moment, edit planner: Planner) -> Moment? {
 
   for check in plan.checks() {
     if clock.sleep_until(start + check.offset) is not :woke { return none }
-    planner.observe(check.id, Clock.now(), refresh(check.id))
+
+    // If the clock was set back, or hasn't ticked since the last check, this one isn't recorded.
+    planner.observe(check.id, Clock.now(), refresh(check.id)) catch :not_after_last_check(_, _) {}
   }
 
   // The next plan starts where this period ends, unless we've fallen behind.
