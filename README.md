@@ -83,7 +83,7 @@ Planning 10 million checks for a million sources takes about 5 seconds, and list
 - Calls are rejected only for the bad input that `Problem` lists, or for a shortfall, and a rejected call changes nothing.
 - No index goes out of range and no integer overflows.
 
-The proofs assume that memory doesn't run out.
+The proofs assume that memory doesn't run out, and that the search for an estimate settles within 200 steps. That's checked on every call, which panics if it doesn't.
 
 ## What's only tested
 - The formulas for freshness and for what a check gains, against simulated sources and high-precision values. Tests also find that gains are positive and diminish, with an `r` of at most 1e-15 where the heaviest weight is 1.

@@ -74,11 +74,11 @@ pub fn Evidence.rate(self, usual_interval: Duration, kept: F64) -> F64 {
   for _ in 0..200 {
     (score, slope) = @score(rate, usual, kept)
     step = -score / slope
-    if step <= rate * 1e-12 { break }
+    if step <= rate * 1e-12 { return rate }
     rate += step
   }
 
-  rate
+  panic("Newton's method reaches the root in under 200 steps")
 }
 
 // The score is the derivative of the log posterior by the rate's logarithm. This returns it, and
