@@ -64,8 +64,10 @@ Bad input fails with a `Problem`. The package reads no clock and saves nothing. 
 ## How it decides
 - **Freshness** is the share of time that your copy is current. A source that changes so fast that checks hardly help gets none, unless it has a promise.
 - **Estimates** are the most probable rate under a Poisson model, where a check that finds a change may hide several. A new source starts at one change per `starting_interval`, which a few observations outweigh.
-- **Observations fade** by half in each `half_life`. An abandoned source's estimate drifts back to the starting one, so it's reconsidered in time.
-- **A new plan takes over at the end of a period.** Each source keeps its own stagger, worked out from its id, so promises hold across the change even if the budget or the period differs. They don't if you switch in the middle of a period.
+- **Observations fade** by half in each `half_life`. An abandoned source's estimate drifts back to the starting one, and it's tried again only if that earns it a check. No check is spent just to learn, so on a tight budget a source may never be checked at all, unless it has a promise.
+- **A new plan takes over at the end of a period.** Each source keeps its own stagger, worked out from its id, so promises hold across the change even if the budget or the period differs. They don't if you switch in the middle of a period, as a program does if it restarts and begins a new period at once.
+
+**Choose a period that's long enough for the budget to go around.** A source gets a whole number of checks in each period, and a promise costs at least one. For 100 sources that change daily, 10 checks an hour can only cover 10 of them, for a freshness of about 0.1. The same checks as 240 a day give about 0.8.
 
 Checks can't reveal a rate far above their own. If every check finds a change, the estimate only reaches a few changes per check, so it's too low for a very fast source, and that source's expected freshness is too high. A promise is about the planned times, so leave room in `max_gap` for checks that run late.
 
@@ -91,4 +93,5 @@ The proofs assume that memory doesn't run out, and that the search for an estima
 - The weighted mean in `plan.freshness`.
 - The estimates and their fading, against simulated sources and a plain version that keeps every observation, with varied settings and edits. That an estimated rate is never zero or infinite is tested on gaps and settings from a microsecond to the longest Duration.
 - The default settings, which `Problem` a rejected call gives, and its message.
+- The example above, including with empty plans and late checks.
 - That sources are staggered, in the same way from one release to the next.

@@ -194,7 +194,7 @@ pub fn Planner.plan(self, budget: Int, period: Duration, now: Moment) -> Plan
 }
 
 // Evidence goes on fading while a source isn't checked. So the estimate for one that was abandoned
-// drifts back toward the starting one, and it gets another try.
+// drifts back toward the starting one, and it gets another try if that estimate earns a check.
 fn Planner.rate_of(self, source: Source, now: Moment) -> F64 {
   claim identical(result, @estimate(source, now))
 

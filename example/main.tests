@@ -64,7 +64,10 @@ test "the loop keeps pace with the clock, whatever its plans hold" (turns: List<
 // How long the program is held up, and how far the clock was set back after the last checks.
 data Upset { delay: Seconds?, set_back: Seconds? }
 
-test "every planned check is made, whatever the clock does" (turn: Turn, upset: Upset) {
+test "every planned check is made after a hold-up, or a clock that was set back" (
+  turn: Turn,
+  upset: Upset,
+) {
   var planner = Planner.new()
   start = Clock.now()
   for n in 0..turn.sources {

@@ -168,3 +168,10 @@ test "after learning, the expected freshness is what a user really gets" {
   expected = planner.plan(150, day, start + day * days).freshness else panic("there are weights")
   expect (fresh_hours / F64(20 * 24 * days)).is_near(expected, 0.02)
 }
+
+test "a period that's too short for the budget to go around leaves most sources stale" {
+  var planner = Planner.new()
+  for n in 0..100 { planner.add("{n}") }
+  expect planner.plan(10, 1h, start).freshness is some(hourly) and hourly.is_near(0.1, 0.01)
+  expect planner.plan(240, day, start).freshness is some(daily) and daily.is_near(0.81, 0.01)
+}
