@@ -6,10 +6,8 @@
 
 part proofs/most_gain
 
+import ./paces { Count }
 import ./poisson
-
-// A number of checks in one period, which can't be more than the period has microseconds.
-pub type Count = Int where 0 <= it <= 1 << 60
 
 // What one source asks of the budget. `changes` is how many are expected in a period.
 pub data Demand { weight: F64, changes: F64, least: Count, most: Count } where least <= most

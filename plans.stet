@@ -1,6 +1,7 @@
 // A repeating plan of checks, and how one is made from what's known of the sources.
 
-import ./allocation { Count, Demand, allocate }
+import ./allocation { Demand, allocate }
+import ./paces { Count }
 import ./poisson
 import ./spacing { Rhythm, checks_needed, phase_of }
 

@@ -5,7 +5,7 @@
 // end of one of the old plan's gaps and the start of one of the new plan's. The two fractions add
 // up to one, so the gap is no longer than the longer of those two.
 
-import ./allocation { Count }
+import ./paces { Count }
 
 // The length of a period or a gap.
 pub type Span = Int where 1 <= it <= 1 << 60

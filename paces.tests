@@ -1,0 +1,22 @@
+fn first_paces(round: Round, size: Int) -> List<Count> {
+  var paces = List<Count>(), pace: Count = 0
+  for _ in 0..size {
+    paces.push(pace)
+    pace += step_at(pace, round)
+  }
+
+  paces
+}
+
+expect first_paces(1, 4) == [0, 1, 2, 3]
+expect first_paces(2, 5) == [0, 1, 2, 4, 6]
+expect first_paces(8, 7) == [0, 1, 2, 4, 8, 16, 24]
+expect first_paces(65_536, 20)[16..] == [32_768, 65_536, 131_072, 196_608]
+
+test "a number of checks is rounded down to the nearest pace" {
+  round = Round(1 << each(0..=5))
+  paces = first_paces(round, 200)
+  for checks in 0..200 {
+    expect fastest_within(checks, round) == paces.filter(pace => pace <= checks).max()
+  }
+}
