@@ -3,30 +3,43 @@
 // Each check of a source gains less than the one before. So the best allocation, once promises are
 // paid for, buys every check that gains more than some price and none that gains less. A binary
 // search finds that price, in a time that hardly depends on the size of the budget.
+//
+// The budget and the counts here are for a whole round. A count may fall between two paces, which
+// pacing.stet puts right.
 
 part proofs/most_gain
 
-import ./paces { Count }
+import ./paces { Count, Round, step_at }
 import ./poisson
 
-// What one source asks of the budget. `changes` is how many are expected in a period.
-pub data Demand { weight: F64, changes: F64, least: Count, most: Count } where least <= most
+// What one source asks of the budget. `changes` is how many are expected in a round.
+pub data Demand { weight: F64, changes: F64, least: Count, most: Count, round: Round = 1 }
+  where least <= most
 
 // A weighted gain, as an integer that sorts the same way. Halving a range of these reaches two
 // neighboring floats within 64 steps.
-type Price = u64
+pub type Price = u64
 
-const free: Price = 0.0.ordered_bits()
+pub const free: Price = 0.0.ordered_bits()
 
-fn Demand.worth(self, nth: Int) -> Price {
+// The checks that lead from one pace to the next share its gain equally. So a price buys all of
+// them or none, and only the source that gets the last of the budget can stop between two paces.
+pub fn Demand.worth(self, nth: Count) -> Price {
   require nth >= 1
 
-  (@weight * poisson.gain(@changes, nth)).ordered_bits()
+  step = step_at(nth - 1, @round)
+  if step == 1 {
+    return (@weight * poisson.gain(@changes, nth)).ordered_bits()
+  }
+
+  // If the round is cut into `step` equal parts, the faster pace has one more check in each.
+  gain = poisson.gain(@changes / F64(step), nth.ceil_div(step))
+  (@weight * gain / F64(step)).ordered_bits()
 }
 
 // Returns each source's number of checks. Any that would gain nothing are left unspent, and where
 // two gain the same, the earlier source gets its check first.
-pub fn allocate(demands: [Demand], budget: Int) -> List<Count> {
+pub fn allocate(demands: [Demand], budget: i128) -> List<Count> {
   proved require demands.sum(demand => demand.least) <= budget
 
   claim terminates
@@ -68,7 +81,7 @@ pub fn allocate(demands: [Demand], budget: Int) -> List<Count> {
   counts
 }
 
-fn total(counts: [Count]) -> i128 {
+pub fn total(counts: [Count]) -> i128 {
   claim result == counts.sum()
 
   counts.sum(count => i128(count))
@@ -102,19 +115,19 @@ fn Demand.bought_at(self, price: Price, few: Count, many: Count) -> Count {
 }
 
 // Raises the counts from `few` toward `many`, in order, until they add up to the budget.
-fn top_up(few: [Count], many: [Count], budget: Int) -> List<Count> {
+fn top_up(few: [Count], many: [Count], budget: i128) -> List<Count> {
   proved require few.size == many.size and few.sum() <= budget <= many.sum()
   proved require every i in 0..few.size { few[i] <= many[i] }
 
   claim result.size == few.size and result.sum() == budget
   claim every i in 0..few.size { few[i] <= result[i] <= many[i] }
 
-  var counts = List<Count>(), left = Int(budget - total(few))
+  var counts = List<Count>(), left = budget - total(few)
   for i, count in few {
     invariant counts.size == i and counts.sum() + few[i..].sum() + left == budget
     invariant 0 <= left <= many[i..].sum() - few[i..].sum()
 
-    extra = min(many[i] - count, left)
+    extra = Int(min(i128(many[i] - count), left))
     counts.push(count + extra)
     left -= extra
   }

@@ -79,3 +79,24 @@ test "no other allocation is fresher" (drawn: List<Drawn>, spare: Small) {
 
   expect value.is_near(best_value(demands, budget), 1e-9)
 }
+
+test "the checks up to a pace are worth that pace's freshness together" {
+  round = Round(each(1, 2, 16))
+  source = Demand { ..demand(0.5, each(1e-4, 1.0, 30.0)), round }
+  var gained = 0.0
+  for checks in 1..=100 {
+    gained += F64.from_ordered_bits(source.worth(checks))
+    if paces.fastest_within(checks, round) == checks {
+      expect gained.is_near(0.5 * poisson.freshness(source.changes, checks), 1e-13)
+    }
+  }
+}
+
+test "in a round, only the last source to be served stops between two paces" {
+  expect allocate(List.filled(4, Demand { ..demand(1.0, 1.0), round: 8 }), 23) == [8, 7, 4, 4]
+}
+
+test "a round's budget may be too large for an Int" {
+  budget = i128(Int.max_value()) * 2
+  expect total(allocate(List.filled(20, Demand { ..demand(1.0, 1.0), round: 2 }), budget)) == budget
+}
