@@ -2,6 +2,7 @@
 
 import ./allocation { Demand, allocate }
 import ./paces { Count }
+import ./pacing { weighted_freshness }
 import ./poisson
 import ./spacing { Rhythm, checks_needed, phase_of }
 
@@ -142,13 +143,9 @@ fn demand_of(request: Request, period: Interval, heaviest: F64) -> Demand {
 fn mean_freshness(demands: [Demand], counts: [Count]) -> F64? {
   require counts.size == demands.size
 
-  var weighted = 0.0, weights = 0.0
-  for i, demand in demands {
-    weighted += demand.weight * poisson.freshness(demand.changes, counts[i])
-    weights += demand.weight
-  }
-
-  if weights > 0.0 { weighted / weights } else { none }
+  var weights = 0.0
+  for demand in demands { weights += demand.weight }
+  if weights > 0.0 { weighted_freshness(demands, counts) / weights } else { none }
 }
 
 // The claims above are written in terms of these definitions.

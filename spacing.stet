@@ -10,7 +10,7 @@ import ./paces { Count }
 // The length of a period or a gap.
 pub type Span = Int where 1 <= it <= 1 << 60
 
-const whole_gap = 1 << 32
+pub const whole_gap = 1 << 32
 
 pub type Phase = Int where 0 <= it < whole_gap
 

@@ -1,0 +1,149 @@
+// Chooses each source's pace, for the most weighted freshness.
+//
+// Paces come in steps of different sizes, so finding the very best choice is a knapsack problem.
+// This rounds the best allocation of single checks down to paces, which gives up less than one
+// check per period, and then spends what's left.
+
+import ./allocation { Demand, Price, allocate, free, total }
+import ./paces { Count, Round, fastest_within, is_pace, step_at }
+import ./poisson
+
+// Returns each source's number of checks in the round. The budget is for each period.
+pub fn choose_paces(demands: [Demand], budget: Int, round: Round) -> List<Count> {
+  proved require demands.sum(demand => demand.least) <= budget * round
+  proved require are_for(round, demands)
+
+  claim terminates
+  claim are_allowed(demands, result, budget * round)
+  claim if round == 1 { allocation.stops_at_one_price(demands, result, budget) }
+
+  capacity = i128(budget) * round
+  ideal = allocate(demands, capacity)
+  if round == 1 { return ideal }
+
+  rounded = filled(demands, ideal.map(count => fastest_within(count, round)), capacity)
+
+  // Small steps can use up the room for a large one that gains more than they do together.
+  whole = filled(demands, without_turns(demands, budget, round) else return rounded, capacity)
+  if weighted_freshness(demands, whole) > weighted_freshness(demands, rounded) {
+    whole
+  } else {
+    rounded
+  }
+}
+
+pub fn weighted_freshness(demands: [Demand], counts: [Count]) -> F64 {
+  require counts.size == demands.size
+
+  var weighted = 0.0
+  for i, demand in demands {
+    weighted += demand.weight * poisson.freshness(demand.changes, counts[i])
+  }
+
+  weighted
+}
+
+// The best plan with a round of 1, repeated through this round, or none if there's no such plan.
+// A source with no weight is still given only what its promise costs in this round.
+fn without_turns(demands: [Demand], budget: Int, round: Round) -> List<Count>? {
+  proved require are_for(round, demands)
+
+  claim if result is some(counts) { are_allowed(demands, counts, budget * round) }
+
+  each_period = demands.map(demand => Demand {
+    weight: demand.weight,
+    changes: demand.changes / F64(round),
+    least: demand.least.ceil_div(round),
+    most: demand.most / round,
+  })
+
+  if each_period.sum(demand => i128(demand.least)) > budget { return none }
+  counts = allocate(each_period, budget)
+  List.filled_by(demands.size, i => {
+    if demands[i].weight > 0.0 { counts[i] * round } else { demands[i].least }
+  })
+}
+
+// Spends what's left of the round's checks, until no source with weight has room to move up.
+fn filled(demands: [Demand], take counts: List<Count>, capacity: i128) -> List<Count> {
+  proved require are_allowed(demands, counts, capacity)
+
+  claim terminates
+  claim are_allowed(demands, result, capacity)
+
+  var raised = with_best_steps(demands, counts, capacity)
+
+  // Any step that still fits gains too little for a float to hold, so their order doesn't matter.
+  var left = capacity - total(raised)
+  for i, demand in demands {
+    if demand.weight > 0.0 {
+      pace = fastest_within(Count(min(raised[i] + left, demand.most)), demand.round)
+      left -= pace - raised[i]
+      raised[i] = pace
+    }
+  }
+
+  raised
+}
+
+// A source's move up to its next pace.
+data Step { source: Size, worth: Price }
+
+fn is_better(a: Step, b: Step) -> Bool {
+  a.worth > b.worth or (a.worth == b.worth and a.source < b.source)
+}
+
+// Keeps taking the step that gains the most for each check, of those that fit and gain anything.
+fn with_best_steps(demands: [Demand], take counts: List<Count>, capacity: i128) -> List<Count> {
+  proved require are_allowed(demands, counts, capacity)
+
+  claim terminates
+  claim are_allowed(demands, result, capacity)
+
+  var raised = counts, left = capacity - total(raised), steps = Heap<Step>()
+  for source, demand in demands {
+    if next_worth(demand, raised[source], left) is some(worth) {
+      steps.push(Step { source, worth }, is_better)
+    }
+  }
+
+  while left > 0 and steps.pop(is_better) is some(Step { source, .. }) {
+    demand = demands[source]
+    if not has_room(demand, raised[source], left) { continue }
+
+    size = step_at(raised[source], demand.round)
+    raised[source] += size
+    left -= size
+    if next_worth(demand, raised[source], left) is some(worth) {
+      steps.push(Step { source, worth }, is_better)
+    }
+  }
+
+  raised
+}
+
+fn has_room(demand: Demand, pace: Count, left: i128) -> Bool {
+  size = step_at(pace, demand.round)
+  size <= left and size <= demand.most - pace
+}
+
+// What each check of the next step is worth, or none if that step doesn't fit or gains nothing.
+fn next_worth(demand: Demand, pace: Count, left: i128) -> Price? {
+  if not has_room(demand, pace, left) { return none }
+  worth = demand.worth(pace + 1)
+  if worth > free { worth } else { none }
+}
+
+// The claims above are written in terms of these definitions.
+
+pub spec fn are_for(round: Round, demands: [Demand]) -> Bool {
+  every demand in demands {
+    demand.round == round and is_pace(demand.least, round) and demand.most % round == 0
+  }
+}
+
+// The counts are paces that pay for every promise, and fit the round's checks.
+pub spec fn are_allowed(demands: [Demand], counts: [Count], capacity: Int) -> Bool {
+  allocation.is_allowed(demands, counts, capacity)
+    and every i, demand in demands { is_pace(counts[i], demand.round) }
+}
