@@ -8,6 +8,7 @@ pub module
 must only panic explicitly
 
 import ./evidence { Evidence, weight_left }
+import ./paces { Round }
 import ./plans { Request, Weight }
 
 pub type Interval = plans.Interval
@@ -28,6 +29,7 @@ pub type Problem =
   | bad_half_life
   | bad_budget
   | bad_period
+  | bad_round
 
 pub Problem is Shown {
   fn text(self) -> Text {
@@ -41,6 +43,7 @@ pub Problem is Shown {
       :bad_half_life => "the half-life must be longer than 0s"
       :bad_budget => "the budget must be 0 checks or more"
       :bad_period => "the period must be longer than 0s"
+      :bad_round => "the round must be a power of two from 1 to 65,536, and must fit in a Duration"
     }
   }
 }
@@ -157,28 +160,38 @@ pub fn Planner.changes_per(self, id: Str, span: Duration, now: Moment) -> F64 fa
 
 // Divides `budget` checks in each period among the sources, by their rates as estimated at `now`.
 // It fails with a Shortfall if the promised gaps need more checks than that.
-pub fn Planner.plan(self, budget: Int, period: Duration, now: Moment) -> Plan
+//
+// The plan spans `round` periods before it repeats, so a source can take a turn every 2, 4, 8...
+// periods, up to the round. A round is a power of two from 1 to 65,536.
+pub fn Planner.plan(self, budget: Int, period: Duration, now: Moment, round: Int = 1) -> Plan
     fails Problem | Shortfall {
-  spec promised = @sources.values().sum(source => plans.checks_promised(source.max_gap, period))
+  spec is_valid = budget >= 0 and period > 0s and is_round(round, period)
+  spec promised = if is_valid { @checks_needed(period, round) } else { 0 }
 
   claim terminates
-  claim succeeds == (budget >= 0 and period > 0s and promised <= budget)
-  claim if budget >= 0 and period > 0s and promised > budget {
+  claim succeeds == (is_valid and promised <= budget)
+  claim if is_valid and promised > budget {
     fails Shortfall { needed: promised, missing: promised - budget }
   }
 
-  claim if succeeds { result.period == period and result.spending() <= budget }
+  claim if succeeds {
+    result.period == period and result.round_length.micros() == period.micros() * round
+  }
+
+  claim if succeeds { result.spending() <= budget * round }
   claim if succeeds {
     every id, source in @sources { result.provides_for(id, source.max_gap) }
   }
 
   // It's made for the caller's weights and the estimates at `now`, and has no other sources.
   spec wanted = @requests_at(now)
-  claim if succeeds { plans.is_shared_by_gain(result, wanted, budget) }
+  claim if succeeds and round == 1 { plans.is_shared_by_gain(result, wanted, budget) }
   claim if succeeds { plans.reports_on(result, wanted) }
 
   if budget < 0 { fail Problem.bad_budget }
   if period <= 0s { fail Problem.bad_period }
+  periods = Round.of(round) else fail Problem.bad_round
+  if period.micros() > (1 << 60) / periods { fail Problem.bad_round }
 
   var requests = List<Request>()
   for id, source in @sources {
@@ -190,7 +203,7 @@ pub fn Planner.plan(self, budget: Int, period: Duration, now: Moment) -> Plan
     })
   }
 
-  plans.make(requests, budget, period)
+  plans.make(requests, budget, period, periods)
 }
 
 // Evidence goes on fading while a source isn't checked. So the estimate for one that was abandoned
@@ -217,6 +230,18 @@ spec fn is_weight(weight: F64) -> Bool { weight.is_finite() and weight >= 0.0 }
 
 spec fn is_max_gap(max_gap: Duration?) -> Bool {
   if max_gap is some(gap) { gap > 0s } else { true }
+}
+
+spec fn is_round(round: Int, period: Duration) -> Bool {
+  1 <= round <= 65_536 and round.is_power_of_two() and period.micros() * round <= 1 << 60
+}
+
+// The checks in each period that the promises cost, added exactly and rounded up once.
+spec fn Planner.checks_needed(self, period: Duration, round: Int) -> Int {
+  require period > 0s and round > 0
+
+  cost = @sources.values().sum(source => plans.checks_promised(source.max_gap, period, round))
+  (cost + round - 1) / round
 }
 
 spec fn Planner.was_checked_since(self, id: Str, at: Moment) -> Bool {

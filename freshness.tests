@@ -128,6 +128,8 @@ test "a refusal says what was wrong, and with which source" {
   expect "{Problem.bad_half_life}" == "the half-life must be longer than 0s"
   expect "{Problem.bad_budget}" == "the budget must be 0 checks or more"
   expect "{Problem.bad_period}" == "the period must be longer than 0s"
+  expect "{Problem.bad_round}"
+    == "the round must be a power of two from 1 to 65,536, and must fit in a Duration"
 }
 
 test "an estimate is in proportion to its span, even one that's zero or negative" {

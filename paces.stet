@@ -3,6 +3,8 @@
 // They are 0, then the powers of two that are below the round, and then the round's multiples. With
 // a round of 8, that's 0, 1, 2, 4, 8, 16, 24 and so on. With a round of 1, it's every number.
 
+import ./spacing { Span, checks_needed }
+
 // A number of checks in one round, which can't be more than the round has microseconds.
 pub type Count = Int where 0 <= it <= 1 << 60
 
@@ -24,9 +26,29 @@ pub fn fastest_within(checks: Count, round: Round) -> Count {
   checks - checks % step_at(checks, round)
 }
 
+// The slowest pace that keeps a promise. The next plan may move a source's turn from the start of
+// its gap to the end, so turns can be at most half the promised gap apart.
+pub fn slowest_keeping(max_gap: Span, period: Span, round: Round) -> Count {
+  require period * round <= 1 << 60
+
+  claim is_pace(result, round) and keeps(result, max_gap, period, round)
+  claim every pace: Count {
+    if is_pace(pace, round) and keeps(pace, max_gap, period, round) { result <= pace }
+  }
+
+  periods = max_gap / 2 / period
+  if periods < 2 { return checks_needed(period, max_gap) * round }
+  round / step_at(periods, round)
+}
+
 // The claims above are written in terms of these definitions.
 
 // No checks, a whole number in every period, or a turn every 2, 4, 8... periods.
 pub spec fn is_pace(checks: Count, round: Round) -> Bool {
   checks % round == 0 or (checks < round and checks.is_power_of_two())
+}
+
+// A promise allows this many checks in a round. Fewer than one a period have to be twice as close.
+pub spec fn keeps(checks: Count, max_gap: Span, period: Span, round: Round) -> Bool {
+  period * round * (if checks < round { 2 } else { 1 }) <= checks * max_gap
 }

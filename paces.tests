@@ -20,3 +20,9 @@ test "a number of checks is rounded down to the nearest pace" {
     expect fastest_within(checks, round) == paces.filter(pace => pace <= checks).max()
   }
 }
+
+expect slowest_keeping(25, 60, 8) == 24
+expect slowest_keeping(239, 60, 8) == 8
+expect slowest_keeping(240, 60, 8) == 4
+expect slowest_keeping(1 << 60, 60, 8) == 1
+expect slowest_keeping(1 << 60, 60, 1) == 1

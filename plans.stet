@@ -1,10 +1,11 @@
 // A repeating plan of checks, and how one is made from what's known of the sources.
 
-import ./allocation { Demand, allocate }
-import ./paces { Count }
-import ./pacing { weighted_freshness }
+import ./allocation { Demand }
+import ./paces { Count, Round, slowest_keeping }
+import ./pacing { choose_paces, weighted_freshness }
 import ./poisson
-import ./spacing { Rhythm, checks_needed, phase_of }
+import ./spacing { Rhythm, phase_of }
+import ./turns
 
 pub type Weight = F64 where it.is_finite() and it >= 0.0
 pub type Interval = Duration where it > 0s
@@ -29,25 +30,30 @@ pub type Share {
   pub readonly freshness: F64,
 }
 
-// How many times the source is checked in each period. It's 0 if the source was abandoned.
+// How many times the source is checked in the whole round. It's 0 if the source was abandoned.
 pub fn Share.checks(self) -> Int { @rhythm.checks }
 
 pub type Plan {
+  // The span of time that the budget is for.
   pub readonly period: Duration,
+  // How long the plan lasts before it repeats, which is a whole number of periods.
+  pub readonly round_length: Duration,
   // Every source has a share, under its id.
   pub readonly shares: Map<Text, Share>,
   // The weighted mean of the sources' freshness, or none if no source has any weight.
   pub readonly freshness: F64?,
 }
   claim every id, share in @shares {
-    share.rhythm.period == @period.micros() and share.rhythm.phase == phase_of(id)
+    share.rhythm.period == @round_length.micros()
+      and (share.rhythm.takes_turns(@period.micros()) or share.rhythm.phase == phase_of(id))
   }
 
-// A check that's due `offset` after the start of each period. The id is borrowed from the plan.
+// A check that's due `offset` after the start of each round. The id is borrowed from the plan.
 pub data Check { id: Str, offset: Duration }
 
-// Lists one period's checks, earliest first. When a period ends, repeat them, or start on a newer
-// plan's. A promise that both plans make is kept across the change, whatever their periods.
+// Lists one round's checks, earliest first. When a round ends, repeat them, or start on a newer
+// plan's. A promise that both plans make is kept across the change, unless the period changes and
+// either plan has that source taking turns.
 pub fn Plan.checks(self) -> List<Check> {
   claim result.size == @spending()
   claim every i in 1..result.size { result[i - 1].offset <= result[i].offset }
@@ -71,35 +77,49 @@ pub fn Plan.checks(self) -> List<Check> {
   checks
 }
 
-pub fn make(requests: [Request], budget: Int, period: Interval) -> Plan fails Shortfall {
-  require budget >= 0
+pub fn make(requests: [Request], budget: Int, period: Interval, round: Round) -> Plan
+    fails Shortfall {
+  require budget >= 0 and period.micros() * round <= 1 << 60
   proved require every j in 0..requests.size {
     every i in 0..j { requests[i].id != requests[j].id }
   }
 
-  spec promised = requests.sum(request => checks_promised(request.max_gap, period))
+  spec cost = requests.sum(request => checks_promised(request.max_gap, period, round))
+  spec promised = (cost + round - 1) / round
   claim if promised > budget {
     fails Shortfall { needed: promised, missing: promised - budget }
   } else {
     succeeds
   }
 
-  claim if succeeds { result.period == period and result.spending() <= budget }
+  claim if succeeds {
+    result.period == period and result.round_length == period * round
+  }
+
+  claim if succeeds { result.spending() <= budget * round }
   claim if succeeds {
     every request in requests { result.provides_for(request.id, request.max_gap) }
   }
 
-  claim if succeeds { is_shared_by_gain(result, requests, budget) }
+  claim if succeeds and round == 1 { is_shared_by_gain(result, requests, budget) }
   claim if succeeds { reports_on(result, requests) }
 
   // Only the weights' ratios matter, and scaling them keeps sums and products in a float's range.
   heaviest = requests.map(request => request.weight).max() else 0.0
-  demands = requests.map(request => demand_of(request, period, heaviest))
+  demands = requests.map(request => demand_of(request, period, round, heaviest))
 
-  needed = demands.sum(demand => i128(demand.least))
+  needed = (demands.sum(demand => i128(demand.least)) + round - 1) / round
   if needed > budget { fail Shortfall { needed, missing: needed - budget } }
 
-  counts = allocate(demands, budget)
+  counts = choose_paces(demands, budget, round)
+  round_length = period * round
+  wanted = List.filled_by(requests.size, i => Rhythm {
+    period: round_length.micros(),
+    checks: counts[i],
+    phase: phase_of(requests[i].id),
+  })
+
+  rhythms = turns.arrange(wanted, round_length.micros(), round)
   var shares = Map<Text, Share>()
   for i, request in requests {
     invariant shares.values().sum(share => share.checks()) <= counts[..i].sum()
@@ -114,29 +134,33 @@ pub fn make(requests: [Request], budget: Int, period: Interval) -> Plan fails Sh
     }
 
     invariant every id, share in shares {
-      share.rhythm.period == period.micros() and share.rhythm.phase == phase_of(id)
+      share.rhythm.period == round_length.micros()
+        and (share.rhythm.takes_turns(period.micros()) or share.rhythm.phase == phase_of(id))
     }
 
     shares[request.id] = Share {
-      rhythm: Rhythm { period: period.micros(), checks: counts[i], phase: phase_of(request.id) },
+      rhythm: rhythms[i],
       freshness: poisson.freshness(demands[i].changes, counts[i]),
     }
   }
 
-  Plan { period, shares, freshness: mean_freshness(demands, counts) }
+  Plan { period, round_length, shares, freshness: mean_freshness(demands, counts) }
 }
 
-fn demand_of(request: Request, period: Interval, heaviest: F64) -> Demand {
+fn demand_of(request: Request, period: Interval, round: Round, heaviest: F64) -> Demand {
+  require period.micros() * round <= 1 << 60
+
   Demand {
     weight: if heaviest > 0.0 { request.weight / heaviest } else { 0.0 },
-    changes: request.rate * period.float_seconds(),
+    changes: request.rate * (period * round).float_seconds(),
     least: if request.max_gap is some(gap) {
-      checks_needed(period.micros(), gap.micros())
+      slowest_keeping(gap.micros(), period.micros(), round)
     } else {
       0
     },
     // Two checks in the same microsecond would be no better than one.
-    most: period.micros(),
+    most: period.micros() * round,
+    round,
   }
 }
 
@@ -150,29 +174,42 @@ fn mean_freshness(demands: [Demand], counts: [Count]) -> F64? {
 
 // The claims above are written in terms of these definitions.
 
-// A period's gaps add up to the period, so no plan could keep the promise with fewer checks.
-pub spec fn checks_promised(max_gap: Interval?, period: Duration) -> Int {
+// What a promise costs in a whole round. Turns are as many periods apart as they can be, within
+// half the promised gap. Otherwise a period's gaps add up to the period, so it can't have fewer
+// checks.
+pub spec fn checks_promised(max_gap: Interval?, period: Duration, round: Int) -> Int {
+  require period > 0s
+
   gap = max_gap else return 0
-  (period.micros() + gap.micros() - 1) / gap.micros()
+  for doublings in reverse 1..=16 {
+    apart = 1 << doublings
+    if apart <= round and 2 * apart * period.micros() <= gap.micros() { return round / apart }
+  }
+
+  (period.micros() + gap.micros() - 1) / gap.micros() * round
 }
 
 pub spec fn Plan.spending(self) -> Int { @shares.values().sum(share => share.checks()) }
+
+pub spec fn Plan.gives_turns_to(self, id: Str) -> Bool {
+  @shares.get(id) is some(share) and share.rhythm.takes_turns(@period.micros())
+}
 
 // The source is in the plan, and has enough checks for its promise if it has one.
 pub spec fn Plan.provides_for(self, id: Str, max_gap: Interval?) -> Bool {
   share = @shares.get(id) else return false
   gap = max_gap else return true
-  share.rhythm.has_enough_for(gap.micros())
+  share.rhythm.is_safe_for(gap.micros(), @period.micros())
 }
 
-// What the search should be asked for. A source's weight is relative to the heaviest, and its
-// changes and its limits are those of this period.
+// What the search should be asked for, with a round of 1. A source's weight is relative to the
+// heaviest, and its changes and its limits are those of this period.
 spec fn demands_for(requests: [Request], period: Interval) -> [Demand] {
   heaviest = requests.map(request => request.weight).max() else 0.0
   requests.map(request => Demand {
     weight: if heaviest > 0.0 { request.weight / heaviest } else { 0.0 },
     changes: request.rate * period.float_seconds(),
-    least: checks_promised(request.max_gap, period),
+    least: checks_promised(request.max_gap, period, 1),
     most: period.micros(),
   })
 }
@@ -193,7 +230,7 @@ pub spec fn reports_on(plan: Plan, requests: [Request]) -> Bool {
     plan.shares.get(request.id) is some(share)
       and identical(
         share.freshness,
-        poisson.freshness(request.rate * plan.period.float_seconds(), share.checks()),
+        poisson.freshness(request.rate * plan.round_length.float_seconds(), share.checks()),
       )
   }
 }
@@ -203,10 +240,11 @@ pub spec fn is_listed(checks: [Check], id: Str, micros: Int) -> Bool {
 }
 
 // A promised source is first checked within its gap, and each of its checks is followed by another
-// within its gap. The next period may repeat the same plan, or start on any other with that
-// promise.
+// within its gap. The next round may repeat the same plan, or start on any other with that
+// promise. If either has the source taking turns, they need the same period.
 pub proof fn no_source_waits_too_long(plan: Plan, next: Plan, id: Str, max_gap: Interval) {
   require plan.provides_for(id, max_gap) and next.provides_for(id, max_gap)
+  require plan.period == next.period or not (plan.gives_turns_to(id) or next.gives_turns_to(id))
 
   spec checks = plan.checks()
   spec next_checks = next.checks()
@@ -220,7 +258,7 @@ pub proof fn no_source_waits_too_long(plan: Plan, next: Plan, id: Str, max_gap: 
           next_checks,
           id,
           -1,
-          check.offset.micros() + gap - plan.period.micros(),
+          check.offset.micros() + gap - plan.round_length.micros(),
         )
     }
   }
@@ -232,9 +270,18 @@ pub proof fn no_source_waits_too_long(plan: Plan, next: Plan, id: Str, max_gap: 
     and is_listed(next_checks, id, next_rhythm.offset(0))
   prove every index in 0..rhythm.checks {
     is_checked_between(checks, id, rhythm.offset(index), rhythm.offset(index) + gap)
-      or is_checked_between(next_checks, id, -1, rhythm.offset(index) + gap - plan.period.micros())
+      or is_checked_between(
+        next_checks,
+        id,
+        -1,
+        rhythm.offset(index) + gap - plan.round_length.micros(),
+      )
   } by {
-    spacing.gaps_are_kept(rhythm, next_rhythm, gap, index)
+    if plan.gives_turns_to(id) or next.gives_turns_to(id) {
+      spacing.turns_can_move(rhythm, next_rhythm, gap, plan.period.micros(), index)
+    } else {
+      spacing.gaps_are_kept(rhythm, next_rhythm, gap, index)
+    }
   }
 }
 

@@ -1,13 +1,15 @@
-// Spaces a source's checks evenly through a period. All times here are in microseconds.
+// Spaces a source's checks evenly through a round. All times here are in microseconds.
 //
-// A source's first check comes a fixed fraction of a gap into the period, which is its phase. That
+// A source's first check comes a fixed fraction of a gap into the round, which is its phase. That
 // staggers the sources, and it's also all that a handover needs. The gap between two plans is the
 // end of one of the old plan's gaps and the start of one of the new plan's. The two fractions add
 // up to one, so the gap is no longer than the longer of those two.
+//
+// A source that takes turns gets its phase from turns.stet, and may have another in the next plan.
 
 import ./paces { Count }
 
-// The length of a period or a gap.
+// The length of a period, a round or a gap.
 pub type Span = Int where 1 <= it <= 1 << 60
 
 pub const whole_gap = 1 << 32
@@ -30,10 +32,11 @@ pub fn checks_needed(period: Span, max_gap: Span) -> Count {
   period.ceil_div(max_gap)
 }
 
-// One source's checks in one period.
+// One source's checks in one round. The rhythm's `period` is the whole round, after which it
+// repeats.
 pub data Rhythm { period: Span, checks: Count, phase: Phase } where checks <= period
 
-// How long after the period's start a check is due. The first check has an index of 0.
+// How long after the round's start a check is due. The first check has an index of 0.
 pub fn Rhythm.offset(self, index: Int) -> Int {
   require 0 <= index < @checks
 
@@ -44,7 +47,7 @@ pub fn Rhythm.offset(self, index: Int) -> Int {
   Int((i128(index) * @period + shift) / @checks)
 }
 
-// The time from a check to the next one, which after the last is the first of the next period.
+// The time from a check to the next one, which after the last is the first of the next round.
 pub spec fn Rhythm.gap_after(self, index: Int, next: Rhythm) -> Int {
   require 0 <= index < @checks and next.checks > 0
 
@@ -55,7 +58,7 @@ pub spec fn Rhythm.gap_after(self, index: Int, next: Rhythm) -> Int {
   }
 }
 
-// While a rhythm repeats, each gap is within a microsecond of an equal share of the period.
+// While a rhythm repeats, each gap is within a microsecond of an equal share of the round.
 pub proof fn gaps_are_even(rhythm: Rhythm, index: Int) {
   require 0 <= index < rhythm.checks
 
@@ -76,7 +79,7 @@ pub proof fn gaps_are_kept(rhythm: Rhythm, next: Rhythm, max_gap: Span, index: I
   ends_keep_their_parts(next, max_gap)
 }
 
-// The phase splits the promised gap in two. The wait for a period's first check fits in the first
+// The phase splits the promised gap in two. The wait for a round's first check fits in the first
 // part, and the time after its last check fits in the second.
 pub proof fn ends_keep_their_parts(rhythm: Rhythm, max_gap: Span) {
   require rhythm.has_enough_for(max_gap)
@@ -87,4 +90,28 @@ pub proof fn ends_keep_their_parts(rhythm: Rhythm, max_gap: Span) {
 
   spec rest = whole_gap - rhythm.phase
   prove rest * rhythm.period <= rest * rhythm.checks * max_gap
+}
+
+// The source is checked, but less than once in each of the plan's periods.
+pub spec fn Rhythm.takes_turns(self, plan_period: Int) -> Bool {
+  @checks > 0 and @checks * plan_period < @period
+}
+
+pub spec fn Rhythm.is_safe_for(self, max_gap: Span, plan_period: Int) -> Bool {
+  @has_enough_for(max_gap) and (not @takes_turns(plan_period) or 2 * @period <= @checks * max_gap)
+}
+
+// If either rhythm takes turns, both have gaps of at most half the promise, so any phases keep it.
+pub proof fn turns_can_move(
+  rhythm: Rhythm,
+  next: Rhythm,
+  max_gap: Span,
+  plan_period: Int,
+  index: Int,
+) {
+  require rhythm.is_safe_for(max_gap, plan_period) and next.is_safe_for(max_gap, plan_period)
+  require rhythm.takes_turns(plan_period) or next.takes_turns(plan_period)
+  require 0 <= index < rhythm.checks
+
+  claim 0 < rhythm.gap_after(index, next) <= max_gap
 }
