@@ -45,9 +45,9 @@ fn expect_even_spacing(plan: Plan) {
     offsets = offsets_of(plan, id)
     expect offsets.size == share.checks()
     for i, offset in offsets {
-      next = offsets.get(i + 1) else (offsets[0] + plan.period)
-      expect 0s <= offset < plan.period
-      expect (next - offset - plan.period / offsets.size) is 0us | 1us
+      next = offsets.get(i + 1) else (offsets[0] + plan.round_length)
+      expect 0s <= offset < plan.round_length
+      expect (next - offset - plan.round_length / offsets.size) is 0us | 1us
     }
   }
 }
@@ -100,4 +100,108 @@ test "budgets and promises are kept as sources, budgets and periods change" (ste
       }
     }
   }
+}
+
+// Tries each slower pace in turn, for as long as it's allowed.
+fn cost_in_round(max_gap: Duration, period: Duration, round: Int) -> Int {
+  var apart = 1
+  while apart * 2 <= round and period * (apart * 2) * 2 <= max_gap { apart *= 2 }
+  if apart > 1 { round / apart } else { fewest_checks(max_gap, period) * round }
+}
+
+fn expect_no_crowded_stretch(plan: Plan, budget: Int) {
+  once = plan.checks().map(check => check.offset)
+  twice = once + once.map(offset => offset + plan.round_length)
+  for i in budget..twice.size { expect twice[i] - twice[i - budget] >= plan.period }
+}
+
+type Doublings = Int where 0 <= it <= 5
+type Few = Int where 0 <= it <= 3
+type Tiny = Int where 1 <= it <= 7
+type Gap = Int where 1 <= it <= 150
+
+// What happens before one round's plan is made. The period usually stays as it was.
+data Change {
+  weights: [Few; 8],
+  removed: u8,
+  spare: Few,
+  doublings: Doublings,
+  period: (Few, Tiny),
+}
+
+test "budgets and promises are kept as rounds change" (gaps: [Gap?; 8], changes: List<Change>) {
+  var planner = Planner.new(starting_interval: 30us, half_life: 500us)
+  var latest = Map<Text, Moment>(), had_turns = Set<Text>(), now = start, period = 3us
+  for change in changes.first_items(12) {
+    round = 1 << change.doublings
+    is_new_period = change.period.0 == 0 and change.period.1 * 1us != period
+    if is_new_period { period = change.period.1 * 1us }
+
+    var cost = 0
+    for n, micros in gaps {
+      id = "{n}"
+      if change.removed % 16 == n {
+        if planner.has(id) { planner.remove(id) }
+        continue
+      }
+
+      if not planner.has(id) {
+        planner.add(id, max_gap: micros.map(gap => gap * 1us))
+        latest[id] = now
+      }
+
+      planner.set_weight(id, F64(change.weights[n].pow(4)))
+      if micros is some(gap) { cost += cost_in_round(gap * 1us, period, round) }
+    }
+
+    needed = cost.ceil_div(round)
+    if needed > 0 {
+      expect planner.plan(needed - 1, period, now, round) fails Shortfall { needed, missing: 1 }
+    }
+
+    plan = planner.plan(needed + change.spare, period, now, round)
+    expect plan.period == period and plan.round_length == period * round
+    expect_even_spacing(plan)
+    if needed + change.spare == 0 {
+      expect plan.checks().is_empty()
+    } else {
+      expect_no_crowded_stretch(plan, needed + change.spare)
+    }
+
+    for id, share in plan.shares {
+      has_turns = 0 < share.checks() < round
+      expect if has_turns { round % share.checks() == 0 } else { share.checks() % round == 0 }
+
+      // This is the one handover that needn't keep a promise.
+      if is_new_period and (has_turns or had_turns.has(id)) { latest[id] = now }
+      if has_turns { had_turns.add(id) } else { had_turns.swap_remove(id) }
+    }
+
+    for i, check in plan.checks() {
+      at = now + check.offset
+      planner.observe(check.id, at, (change.removed >> (i % 8)) & 1 == 1)
+      n = check.id.to_int() else panic("the ids are numbers")
+      if gaps[n] is some(gap) { expect at - latest[check.id] <= gap * 1us }
+      latest[check.id] = at
+    }
+
+    now += plan.round_length
+    for n, micros in gaps {
+      if micros is some(gap) and planner.has("{n}") { expect now - latest["{n}"] <= gap * 1us }
+    }
+  }
+}
+
+test "the longest round keeps to the budget, with every pace in use" {
+  var planner = Planner.new()
+  for doublings in 1..=17 {
+    for n in 0..3 {
+      planner.add("{doublings}-{n}", 0.0, 1001us * (1 << doublings))
+    }
+  }
+
+  expect planner.plan(5, 1001us, start, 65_536) fails Shortfall { needed: 6, missing: 1 }
+  plan = planner.plan(6, 1001us, start, 65_536)
+  expect plan.checks().size == 6 * 65_536 - 3
+  expect_no_crowded_stretch(plan, 6)
 }
