@@ -1,0 +1,167 @@
+// Judges the freshness of plans with rounds, through the package's public names alone.
+import freshness { Plan, Planner, Shortfall }
+import random
+
+const start = Moment.from_seconds(1_800_000_000)
+
+// A source as the exhaustive search sees it. Its changes and its checks are for a whole round.
+data Known { weight: F64, changes: F64, least: Int }
+
+fn Known.value(self, checks: Int) -> F64 {
+  if checks == 0 { return 0.0 }
+  x = @changes / F64(checks)
+  @weight * -(-x).expm1() / x
+}
+
+fn next_pace(checks: Int, round: Int) -> Int {
+  if checks == 0 { 1 } else if checks < round { checks * 2 } else { checks + round }
+}
+
+// The slowest pace that an hourly plan may give a source with this promise.
+fn slowest_pace(max_gap: Duration?, round: Int) -> Int {
+  gap = max_gap else return 0
+  var checks = 1
+  while (if checks < round { gap / 2 } else { gap }) * checks < 1h * round {
+    checks = next_pace(checks, round)
+  }
+
+  checks
+}
+
+// Tries every pace for every source. It's minus infinity if the promises don't fit.
+fn best_value(sources: [Known], budget: Int, round: Int) -> F64 {
+  if budget < 0 { return -F64.infinity() }
+  var best = List.filled(budget * round + 1, 0.0)
+  for source in sources {
+    var next = List.filled(best.size, -F64.infinity()), checks = source.least
+    while checks < best.size {
+      value = source.value(checks)
+      for spent in checks..best.size {
+        next[spent] = max(next[spent], best[spent - checks] + value)
+      }
+
+      checks = next_pace(checks, round)
+    }
+
+    best = next
+  }
+
+  best[budget * round]
+}
+
+type Small = Int where 0 <= it <= 6
+type Doublings = Int where 0 <= it <= 5
+type Hours = Int where 1 <= it <= 70
+
+// A source that was checked 24 times, `3.pow(spacing)` minutes apart.
+data Drawn { weight: Small, max_gap: Hours?, spacing: Small, changes: u8 }
+
+fn expect_good_paces(drawn: [Drawn], spare: Int, round: Int) {
+  var planner = Planner.new(), sources = List<Known>()
+  for n, one in drawn {
+    weight = F64(one.weight.pow(3))
+    max_gap = one.max_gap.map(hours => hours * 45m)
+    planner.add("{n}", weight, max_gap)
+    for i in 0..24 {
+      at = start - 1m * 3.pow(one.spacing) * (24 - i)
+      planner.observe("{n}", at, i < one.changes % 32)
+    }
+
+    changes = planner.changes_per("{n}", 1h * round, start)
+    sources.push(Known { weight, changes, least: slowest_pace(max_gap, round) })
+  }
+
+  budget = sources.sum(source => source.least).ceil_div(round) + spare
+  plan = planner.plan(budget, 1h, start, round)
+  left = budget * round - plan.checks().size
+  expect left >= 0
+
+  var value = 0.0, weights = 0.0
+  for n, source in sources {
+    share = plan.shares["{n}"]
+    checks = share.checks()
+    expect (share.freshness * source.weight).is_near(source.value(checks), 1e-9)
+    if source.weight == 0.0 {
+      expect checks == source.least
+    } else {
+      expect checks >= source.least and next_pace(checks, round) - checks > left
+    }
+
+    value += source.value(checks)
+    weights += source.weight
+  }
+
+  expect best_value(sources, budget - 1, round) - 1e-9 <= value
+  expect value <= best_value(sources, budget, round) + 1e-9
+
+  mean = plan.freshness else {
+    expect weights == 0.0
+    return
+  }
+
+  expect (mean * weights).is_near(value, 1e-9)
+  hourly = planner.plan(budget, 1h, start) catch Shortfall(_) { return }
+  expect hourly.freshness is some(without_turns) and mean >= without_turns - 1e-12
+}
+
+test "paces beat a smaller budget's best and a round of 1, and leave no room" (
+  drawn: List<Drawn>,
+  spare: Small,
+  doublings: Doublings,
+) {
+  expect_good_paces(drawn.first_items(10), spare, 1 << doublings)
+}
+
+// A round of 1 is seldom the better plan, so this tries many more cases than are generated.
+test "so do the paces of a few sources on a tight budget" {
+  var rng = random.new(7)
+  for _ in 0..1500 {
+    drawn = List.filled_by(2 + rng.below(4), _ => Drawn {
+      weight: rng.below(7),
+      max_gap: if rng.chance(0.2) { Hours(1 + rng.below(70)) } else { none },
+      spacing: rng.below(7),
+      changes: u8(rng.below(32)),
+    })
+
+    expect_good_paces(drawn, rng.below(4), 2 << rng.below(4))
+  }
+}
+
+// A feed that changes at random moments. It counts the hours for which its copy was current.
+type Feed { per_hour: F64, last_check: Moment? = none, fresh_hours: F64 = 0.0 }
+
+fn Feed.check(edit self, at: Moment, edit rng: random.Rng) -> Bool {
+  hours = (at - (@last_check else at)).float_seconds() / 3600.0
+  first_change = -(1.0 - rng.float()).ln() / @per_hour
+  @fresh_hours += min(first_change, hours)
+  @last_check = at
+  first_change < hours
+}
+
+// Follows a new plan in each round for 64 days, and returns how fresh 300 feeds really were.
+fn real_freshness(budget: Int, period: Duration, round: Int) -> F64 {
+  var planner = Planner.new(), rng = random.new(3), feeds = Map<Text, Feed>(), now = start
+  for n in 0..300 {
+    planner.add("{n}")
+    feeds["{n}"] = Feed { per_hour: rng.normal().exp() / 36.0 }
+  }
+
+  while now < start + 64 * 24h {
+    plan = planner.plan(budget, period, now, round)
+    for check in plan.checks() {
+      at = now + check.offset
+      planner.observe(check.id, at, feeds[check.id].check(at, edit rng))
+    }
+
+    now += plan.round_length
+  }
+
+  var fresh_hours = 0.0
+  for _, feed in feeds { fresh_hours += feed.fresh_hours }
+  fresh_hours / F64(300 * 64 * 24)
+}
+
+test "hourly plans with a round are nearly as fresh as daily ones" {
+  daily = real_freshness(50 * 24, 24h, 1)
+  expect daily > 0.89 and real_freshness(50, 1h, each(16, 32)) > daily - 0.01
+}
