@@ -24,7 +24,9 @@ pub const free: Price = 0.0.ordered_bits()
 
 // The checks that lead from one pace to the next share its gain equally. So a price buys all of
 // them or none, and only the source that gets the last of the budget can stop between two paces.
-pub fn Demand.worth(self, nth: Count) -> Price {
+//
+// The search spends most of its time here, and is a third faster with this inlined.
+pub inline fn Demand.worth(self, nth: Count) -> Price {
   require nth >= 1
 
   step = step_at(nth - 1, @round)

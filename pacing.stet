@@ -23,6 +23,9 @@ pub fn choose_paces(demands: [Demand], budget: Int, round: Round) -> List<Count>
 
   rounded = filled(demands, ideal.map(count => fastest_within(count, round)), capacity)
 
+  // If rounding gave nothing up, no choice is better, and a second search would only take time.
+  if rounded == ideal { return rounded }
+
   // Small steps can use up the room for a large one that gains more than they do together.
   whole = filled(demands, without_turns(demands, budget, round) else return rounded, capacity)
   if weighted_freshness(demands, whole) > weighted_freshness(demands, rounded) {
