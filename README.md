@@ -13,7 +13,7 @@ fn refresh(id: Str) -> Bool {
   false
 }
 
-// Makes one period's checks. Returns when the next period starts, or none if it's time to stop.
+// Makes one round's checks. Returns when the next round starts, or none if it's time to stop.
 fn follow(plan: Plan, start: Moment, edit planner: Planner) -> Moment? {
   // A plan may have no checks to wait for, and the loop mustn't run ahead of the clock.
   if clock.sleep_until(start) is not :woke { return none }
@@ -25,8 +25,8 @@ fn follow(plan: Plan, start: Moment, edit planner: Planner) -> Moment? {
     planner.observe(check.id, Clock.now(), refresh(check.id)) catch :not_after_last_check(_, _) {}
   }
 
-  // The next plan starts where this period ends, unless we've fallen behind.
-  max(start + plan.period, Clock.now())
+  // The next plan starts where this round ends, unless we've fallen behind.
+  max(start + plan.round_length, Clock.now())
 }
 
 fn main() {
@@ -34,10 +34,12 @@ fn main() {
   planner.add("news", weight: 5.0)
   planner.add("blog")
   planner.add("alerts", max_gap: 10s)
+  planner.add("archive", weight: 0.0, max_gap: 24h)
 
   var start = Clock.now()
   loop {
-    plan = planner.plan(budget: 20, period: 1m, now: start)
+    // At most 20 checks a minute, in a plan that lasts 16 minutes.
+    plan = planner.plan(budget: 20, period: 1m, now: start, round: 16)
     start = follow(plan, start, edit planner) else return
   }
 }
@@ -54,9 +56,10 @@ demo/main.stet is a farm gateway that rations its radio calls over three simulat
 | `has(id)`, `remove(id)` | Look for a source, or forget it. |
 | `observe(id, at, has_changed)` | Records a check. Report each source's checks in order, and leave out any that failed. |
 | `changes_per(id, span, now)` | Estimates how many times the source changes in that span. |
-| `plan(budget, period, now)` | Returns a Plan, or fails with `Shortfall { needed, missing }`. |
-| `plan.checks()` | Lists one period's checks in order, each with an `id` and an `offset` from the period's start. |
-| `plan.shares[id]` | Has a source's `checks()` per period, and its expected `freshness`. |
+| `plan(budget, period, now, round)` | Returns a Plan that spans `round` periods, by default 1, or fails with `Shortfall { needed, missing }`. The budget and the shortfall are for each period. |
+| `plan.period`, `plan.round_length` | Are the span that the budget is for, and how long the plan lasts before it repeats. |
+| `plan.checks()` | Lists the round's checks in order, each with an `id` and an `offset` from the round's start. |
+| `plan.shares[id]` | Has a source's `checks()` for the whole round, and its expected `freshness`. |
 | `plan.freshness` | Is the weighted mean freshness, or none if no source has any weight. |
 
 Bad input fails with a `Problem`. The package reads no clock and saves nothing. After a restart, add your sources and replay the observations that you kept.
@@ -65,13 +68,19 @@ Bad input fails with a `Problem`. The package reads no clock and saves nothing. 
 - **Freshness** is the share of time that your copy is current. A source that changes so fast that checks hardly help gets none, unless it has a promise.
 - **Estimates** are the most probable rate under a Poisson model, where a check that finds a change may hide several. A new source starts at one change per `starting_interval`, which a few observations outweigh.
 - **Observations fade** by half in each `half_life`. An abandoned source's estimate drifts back to the starting one, and it's tried again only if that earns it a check. No check is spent just to learn, so on a tight budget a source may never be checked at all, unless it has a promise.
-- **A new plan takes over at the end of a period.** Each source keeps its own stagger, worked out from its id, so promises hold across the change even if the budget or the period differs. They don't if you switch in the middle of a period, as a program does if it restarts and begins a new period at once.
+- **A source's pace** is no checks, a whole number in every period, or a turn every 2, 4, 8... periods, up to the round. While a plan repeats, no stretch of time one period long holds more checks than the budget, wherever it starts. One that straddles a change of plan can hold more.
+- **A promise costs its slowest allowed pace.** A promised source takes turns only if they're at most half its maximum gap apart, since the next plan may move its turn. A turn every 8 periods costs an eighth of a check. The costs are added exactly, and rounded up once.
+- **A new plan takes over at the end of a round.** A promise that both plans make holds across the change, whatever happened to the budget, the round, the weights, the estimates or the other sources. It holds if the period changes too, **unless either plan has that source taking turns**. It doesn't if you switch in the middle of a round, as a program does if it restarts and begins a new round at once.
+- **Paces come in steps,** so a round above 1 may fall slightly short of the best choice. Up to rounding, it's at least as fresh as the best with one check fewer per period, and as the plan with a round of 1. It leaves no room for a source with weight to move up to its next pace.
 
-**Choose a period that's long enough for the budget to go around.** A source gets a whole number of checks in each period, and a promise costs at least one. For 100 sources that change daily, 10 checks an hour can only cover 10 of them, for a freshness of about 0.1. The same checks as 240 a day give about 0.8.
+## Choosing a round
+A round is a power of two from 1 to 65,536, and must fit in a Duration. Set the budget and the period by your cap, and then **choose a round that's long enough for its checks to go around**, so that `budget * round` is at least the number of sources, and better a few times that. For 100 sources that change daily, 10 checks an hour give a freshness of about 0.1 with a round of 1, since they only cover 10 sources. With a round of 16 they give 0.8. Long promises get cheaper too: 100 weekly ones need 100 checks an hour with a round of 1, 7 with a round of 16, and 2 with a round of 128.
+
+A longer round reaches more sources, but new sources and estimates wait longer for the next plan. So do new weights and promises.
 
 Checks can't reveal a rate far above their own. If every check finds a change, the estimate only reaches a few changes per check, so it's too low for a very fast source, and that source's expected freshness is too high. A promise is about the planned times, so leave room in `max_gap` for checks that run late.
 
-Planning 10 million checks for a million sources takes about 5 seconds, and listing them 1 more, in under 1 GB (bench/main.stet). The list has an item for each check, while the plan has one for each source.
+Planning 10 million checks for a million sources takes about 3 seconds, and listing them 1 more, in under 1 GB (bench/main.stet). With a round of 128 and 12.8 million checks, planning takes 5 to 7 seconds (bench/rounds.stet). The list has an item for each check, while the plan has one for each source.
 
 ## What's proved
 - A plan never lists more checks than its budget, and lists them in order.

@@ -33,8 +33,8 @@ fn main() {
       planner.observe(check.id, at, farm.call(check.id, at))
     }
 
-    // The next plan takes over where this period ends, which keeps the pump's promise.
-    start += plan.period
+    // The next plan takes over where this round ends, which keeps the pump's promise.
+    start += plan.round_length
   }
 
   planner.set_max_gap("frost", 20m)

@@ -8,7 +8,7 @@ fn refresh(id: Str) -> Bool {
   false
 }
 
-// Makes one period's checks. Returns when the next period starts, or none if it's time to stop.
+// Makes one round's checks. Returns when the next round starts, or none if it's time to stop.
 fn follow(plan: Plan, start: Moment, edit planner: Planner) -> Moment? {
   // A plan may have no checks to wait for, and the loop mustn't run ahead of the clock.
   if clock.sleep_until(start) is not :woke { return none }
@@ -20,8 +20,8 @@ fn follow(plan: Plan, start: Moment, edit planner: Planner) -> Moment? {
     planner.observe(check.id, Clock.now(), refresh(check.id)) catch :not_after_last_check(_, _) {}
   }
 
-  // The next plan starts where this period ends, unless we've fallen behind.
-  max(start + plan.period, Clock.now())
+  // The next plan starts where this round ends, unless we've fallen behind.
+  max(start + plan.round_length, Clock.now())
 }
 
 fn main() {
@@ -29,10 +29,12 @@ fn main() {
   planner.add("news", weight: 5.0)
   planner.add("blog")
   planner.add("alerts", max_gap: 10s)
+  planner.add("archive", weight: 0.0, max_gap: 24h)
 
   var start = Clock.now()
   loop {
-    plan = planner.plan(budget: 20, period: 1m, now: start)
+    // At most 20 checks a minute, in a plan that lasts 16 minutes.
+    plan = planner.plan(budget: 20, period: 1m, now: start, round: 16)
     start = follow(plan, start, edit planner) else return
   }
 }

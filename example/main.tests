@@ -19,6 +19,15 @@ test "following a plan makes its checks, and the next starts where its period en
   expect start + 50s <= Clock.now() < start + 1m
 }
 
+test "following a round gives each source its turn, and the next starts where the round ends" {
+  var planner = Planner.new()
+  for id in ["a", "b", "c", "d"] { planner.add(id) }
+  start = Clock.now()
+  expect follow(planner.plan(1, 1m, start, round: 4), start, edit planner) == start + 4m
+  expect Console.out.utf8_lossy() == "checking a\nchecking c\nchecking b\nchecking d\n"
+  expect start + 3m <= Clock.now() < start + 4m
+}
+
 test "a source that's added after a spell with no sources is checked promptly" {
   var planner = Planner.new(), start = Clock.now()
   for _ in 0..1000 {
@@ -44,8 +53,8 @@ test "the loop carries on after the program was held up for a whole period" {
 type Small = Int where 0 <= it <= 3
 type Seconds = Int where 1 <= it <= 100
 
-// What one period's plan is made from.
-data Turn { sources: Small, weight: Small, budget: Small, period: Seconds }
+// What one round's plan is made from.
+data Turn { sources: Small, weight: Small, budget: Small, period: Seconds, doublings: Small }
 
 test "the loop keeps pace with the clock, whatever its plans hold" (turns: List<Turn>) {
   var start = Clock.now()
@@ -53,10 +62,10 @@ test "the loop keeps pace with the clock, whatever its plans hold" (turns: List<
     var planner = Planner.new()
     for n in 0..turn.sources { planner.add("{n}", F64(turn.weight)) }
 
-    plan = planner.plan(turn.budget, turn.period * 1s, start)
+    plan = planner.plan(turn.budget, turn.period * 1s, start, 1 << turn.doublings)
     next = follow(plan, start, edit planner) else panic("nothing cancels")
-    expect next == start + plan.period
-    expect Clock.now() <= next <= Clock.now() + plan.period
+    expect next == start + plan.round_length
+    expect Clock.now() <= next <= Clock.now() + plan.round_length
     start = next
   }
 }
@@ -75,10 +84,10 @@ test "every planned check is made after a hold-up, or a clock that was set back"
     if upset.set_back is some(seconds) { planner.observe("{n}", start + seconds * 1s, false) }
   }
 
-  plan = planner.plan(turn.budget, turn.period * 1s, start)
+  plan = planner.plan(turn.budget, turn.period * 1s, start, 1 << turn.doublings)
   if upset.delay is some(seconds) { _ = Timer.sleep(seconds * 1s) }
 
   next = follow(plan, start, edit planner) else panic("nothing cancels")
-  expect next >= start + plan.period and next >= Clock.now()
+  expect next >= start + plan.round_length and next >= Clock.now()
   expect Console.out.utf8_lossy() == plan.checks().map(check => "checking {check.id}\n").join("")
 }
