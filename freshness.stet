@@ -191,7 +191,7 @@ pub fn Planner.plan(self, budget: Int, period: Duration, now: Moment, round: Int
   if budget < 0 { fail Problem.bad_budget }
   if period <= 0s { fail Problem.bad_period }
   periods = Round.of(round) else fail Problem.bad_round
-  if period.micros() > (1 << 60) / periods { fail Problem.bad_round }
+  if i128(period.micros()) * periods > 1 << 60 { fail Problem.bad_round }
 
   var requests = List<Request>()
   for id, source in @sources {

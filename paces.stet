@@ -38,7 +38,24 @@ pub fn slowest_keeping(max_gap: Span, period: Span, round: Round) -> Count {
 
   periods = max_gap / 2 / period
   if periods < 2 { return checks_needed(period, max_gap) * round }
-  round / step_at(periods, round)
+
+  apart = step_at(periods, round)
+  prove round / apart * apart == round and 2 * apart * period <= max_gap
+  prove 2 * apart * period * (round / apart) <= max_gap * (round / apart)
+  prove apart == round or max_gap < 4 * apart * period
+  prove every pace: Count {
+    if is_pace(pace, round) and pace < round / apart { 2 * pace * apart <= round }
+  } by {
+    cases apart.bit_width()
+  }
+
+  prove every pace: Count {
+    if max_gap < 4 * apart * period and 2 * pace * apart <= round {
+      pace * max_gap < 2 * period * round
+    }
+  }
+
+  round / apart
 }
 
 // The claims above are written in terms of these definitions.

@@ -15,6 +15,7 @@ pub fn choose_paces(demands: [Demand], budget: Int, round: Round) -> List<Count>
 
   claim terminates
   claim are_allowed(demands, result, budget * round)
+  claim if round > 1 { leave_no_room(demands, result, budget * round) }
   claim if round == 1 { allocation.stops_at_one_price(demands, result, budget) }
 
   capacity = i128(budget) * round
@@ -62,9 +63,18 @@ fn without_turns(demands: [Demand], budget: Int, round: Round) -> List<Count>? {
 
   if each_period.sum(demand => i128(demand.least)) > budget { return none }
   counts = allocate(each_period, budget)
-  List.filled_by(demands.size, i => {
-    if demands[i].weight > 0.0 { counts[i] * round } else { demands[i].least }
-  })
+  var repeated = List<Count>()
+  for i, demand in demands {
+    invariant repeated.size == i and repeated.sum() <= counts[..i].sum() * round
+    invariant every j in 0..i {
+      demands[j].least <= repeated[j] <= demands[j].most and is_pace(repeated[j], round)
+    }
+
+    prove demand.least <= counts[i] * round <= demand.most
+    repeated.push(if demand.weight > 0.0 { counts[i] * round } else { demand.least })
+  }
+
+  repeated
 }
 
 // Spends what's left of the round's checks, until no source with weight has room to move up.
@@ -72,13 +82,16 @@ fn filled(demands: [Demand], take counts: List<Count>, capacity: i128) -> List<C
   proved require are_allowed(demands, counts, capacity)
 
   claim terminates
-  claim are_allowed(demands, result, capacity)
+  claim are_allowed(demands, result, capacity) and leave_no_room(demands, result, capacity)
 
   var raised = with_best_steps(demands, counts, capacity)
 
   // Any step that still fits gains too little for a float to hold, so their order doesn't matter.
   var left = capacity - total(raised)
   for i, demand in demands {
+    invariant are_allowed(demands, raised, capacity) and left == capacity - raised.sum()
+    invariant every j in 0..i { is_stuck(demands[j], raised[j], left) }
+
     if demand.weight > 0.0 {
       pace = fastest_within(Count(min(raised[i] + left, demand.most)), demand.round)
       left -= pace - raised[i]
@@ -105,12 +118,18 @@ fn with_best_steps(demands: [Demand], take counts: List<Count>, capacity: i128) 
 
   var raised = counts, left = capacity - total(raised), steps = Heap<Step>()
   for source, demand in demands {
+    invariant every step in steps.items() { step.source < demands.size }
+
     if next_worth(demand, raised[source], left) is some(worth) {
       steps.push(Step { source, worth }, is_better)
     }
   }
 
   while left > 0 and steps.pop(is_better) is some(Step { source, .. }) {
+    invariant are_allowed(demands, raised, capacity) and left == capacity - raised.sum()
+    invariant every step in steps.items() { step.source < demands.size }
+    decreases left + steps.size
+
     demand = demands[source]
     if not has_room(demand, raised[source], left) { continue }
 
@@ -149,4 +168,16 @@ pub spec fn are_for(round: Round, demands: [Demand]) -> Bool {
 pub spec fn are_allowed(demands: [Demand], counts: [Count], capacity: Int) -> Bool {
   allocation.is_allowed(demands, counts, capacity)
     and every i, demand in demands { is_pace(counts[i], demand.round) }
+}
+
+// No source with weight could move up to a faster pace with the checks that are left.
+pub spec fn leave_no_room(demands: [Demand], counts: [Count], capacity: Int) -> Bool {
+  counts.size == demands.size
+    and every i, demand in demands { is_stuck(demand, counts[i], capacity - counts.sum()) }
+}
+
+spec fn is_stuck(demand: Demand, checks: Count, left: Int) -> Bool {
+  not (demand.weight > 0.0) or every pace: Count {
+    if is_pace(pace, demand.round) and checks < pace <= demand.most { pace - checks > left }
+  }
 }

@@ -4,7 +4,7 @@ import ./allocation { Demand }
 import ./paces { Count, Round, slowest_keeping }
 import ./pacing { choose_paces, weighted_freshness }
 import ./poisson
-import ./spacing { Rhythm, phase_of }
+import ./spacing { Rhythm, Span, phase_of }
 import ./turns
 
 pub type Weight = F64 where it.is_finite() and it >= 0.0
@@ -108,23 +108,52 @@ pub fn make(requests: [Request], budget: Int, period: Interval, round: Round) ->
   heaviest = requests.map(request => request.weight).max() else 0.0
   demands = requests.map(request => demand_of(request, period, round, heaviest))
 
+  prove every i, request in requests {
+    demands[i].least == checks_promised(request.max_gap, period, round)
+  }
+
+  prove demands.sum(demand => demand.least) == cost
+  prove pacing.are_for(round, demands)
+
   needed = (demands.sum(demand => i128(demand.least)) + round - 1) / round
   if needed > budget { fail Shortfall { needed, missing: needed - budget } }
 
   counts = choose_paces(demands, budget, round)
   round_length = period * round
+  prove round_length.micros() == period.micros() * round
+  prove every i in 0..requests.size { counts[i] <= round_length.micros() }
   wanted = List.filled_by(requests.size, i => Rhythm {
     period: round_length.micros(),
     checks: counts[i],
     phase: phase_of(requests[i].id),
   })
 
-  rhythms = turns.arrange(wanted, round_length.micros(), round)
+  rhythms = turns.arrange(wanted, period.micros(), round)
+  prove every i, request in requests {
+    rhythms[i].period == round_length.micros()
+      and rhythms[i].checks == counts[i]
+      and (rhythms[i].takes_turns(period.micros()) or rhythms[i].phase == phase_of(request.id))
+  }
+
+  prove every i, request in requests {
+    if request.max_gap is some(gap) { rhythms[i].is_safe_for(gap.micros(), period.micros()) }
+  } by {
+    if request.max_gap is some(gap) {
+      faster_is_safe(rhythms[i], demands[i].least, gap.micros(), period.micros(), round)
+    }
+  }
+
+  prove every i, request in requests {
+    identical(demands[i].changes, request.rate * round_length.float_seconds())
+  }
+
+  prove if round == 1 { identical(demands, demands_for(requests, period)) }
+
   var shares = Map<Text, Share>()
   for i, request in requests {
     invariant shares.values().sum(share => share.checks()) <= counts[..i].sum()
     invariant every j in 0..i {
-      shares.get(requests[j].id) is some(share) and share.checks() == counts[j]
+      shares.get(requests[j].id) is some(share) and share.rhythm == rhythms[j]
     }
 
     invariant shares.size == i and every j in i..requests.size { not shares.has(requests[j].id) }
@@ -149,6 +178,17 @@ pub fn make(requests: [Request], budget: Int, period: Interval, round: Round) ->
 
 fn demand_of(request: Request, period: Interval, round: Round, heaviest: F64) -> Demand {
   require period.micros() * round <= 1 << 60
+
+  claim result.least == checks_promised(request.max_gap, period, round)
+  claim result.round == round and result.most == period.micros() * round
+  claim paces.is_pace(result.least, round) and result.most % round == 0
+  claim if request.max_gap is some(gap) {
+    paces.keeps(result.least, gap.micros(), period.micros(), round)
+  }
+
+  if request.max_gap is some(gap) {
+    proof turns_are_far_apart(gap.micros(), period.micros(), round)
+  }
 
   Demand {
     weight: if heaviest > 0.0 { request.weight / heaviest } else { 0.0 },
@@ -178,15 +218,34 @@ fn mean_freshness(demands: [Demand], counts: [Count]) -> F64? {
 // half the promised gap. Otherwise a period's gaps add up to the period, so it can't have fewer
 // checks.
 pub spec fn checks_promised(max_gap: Interval?, period: Duration, round: Int) -> Int {
-  require period > 0s
+  require period > 0s and round > 0
 
   gap = max_gap else return 0
-  for doublings in reverse 1..=16 {
-    apart = 1 << doublings
-    if apart <= round and 2 * apart * period.micros() <= gap.micros() { return round / apart }
+  apart = periods_apart(gap.micros(), period.micros(), round)
+  if apart > 1 {
+    round / apart
+  } else {
+    (period.micros() + gap.micros() - 1) / gap.micros() * round
   }
+}
 
-  (period.micros() + gap.micros() - 1) / gap.micros() * round
+// Starts from a turn in each round, and halves the wait until it's at most half the promised gap.
+spec fn periods_apart(max_gap: Int, period: Int, apart: Int) -> Int {
+  decreases apart
+
+  if apart <= 1 or 2 * apart * period <= max_gap {
+    apart
+  } else {
+    periods_apart(max_gap, period, apart / 2)
+  }
+}
+
+proof fn turns_are_far_apart(max_gap: Span, period: Span, round: Round) {
+  decreases round
+
+  claim periods_apart(max_gap, period, round) == paces.step_at(max_gap / 2 / period, round)
+
+  if round > 1 { turns_are_far_apart(max_gap, period, round / 2) }
 }
 
 pub spec fn Plan.spending(self) -> Int { @shares.values().sum(share => share.checks()) }
@@ -283,6 +342,13 @@ pub proof fn no_source_waits_too_long(plan: Plan, next: Plan, id: Str, max_gap: 
       spacing.gaps_are_kept(rhythm, next_rhythm, gap, index)
     }
   }
+}
+
+proof fn faster_is_safe(rhythm: Rhythm, least: Count, max_gap: Span, period: Span, round: Round) {
+  require paces.keeps(least, max_gap, period, round)
+  require rhythm.period == period * round and rhythm.checks >= least
+
+  claim rhythm.is_safe_for(max_gap, period)
 }
 
 spec fn is_checked_between(checks: [Check], id: Str, after: Int, latest: Int) -> Bool {

@@ -114,4 +114,18 @@ pub proof fn turns_can_move(
   require 0 <= index < rhythm.checks
 
   claim 0 < rhythm.gap_after(index, next) <= max_gap
+
+  prove 2 * plan_period <= max_gap
+  prove 2 * rhythm.period <= rhythm.checks * max_gap and 2 * next.period <= next.checks * max_gap
+
+  ends_keep_half(rhythm, max_gap)
+  ends_keep_half(next, max_gap)
+  gaps_are_kept(rhythm, rhythm, max_gap, index)
+}
+
+proof fn ends_keep_half(rhythm: Rhythm, max_gap: Span) {
+  require 2 * rhythm.period <= rhythm.checks * max_gap
+
+  claim rhythm.checks > 0 and 2 * rhythm.offset(0) < max_gap
+  claim 2 * (rhythm.period - rhythm.offset(rhythm.checks - 1)) <= max_gap + 1
 }

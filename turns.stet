@@ -7,38 +7,53 @@
 import ./paces { Count, Round, is_pace }
 import ./spacing { Phase, Rhythm, Span, whole_gap }
 
-// Gives new phases to the rhythms that take turns, and leaves the others as they are. All of them
-// span one round, which lasts for `length`.
-pub fn arrange(wanted: [Rhythm], length: Span, round: Round) -> List<Rhythm> {
-  proved require length % round == 0
+// Gives new phases to the rhythms that take turns, and leaves the others as they are.
+pub fn arrange(wanted: [Rhythm], period: Span, round: Round) -> List<Rhythm> {
+  proved require period * round <= 1 << 60
   proved require every rhythm in wanted {
-    rhythm.period == length and is_pace(rhythm.checks, round)
+    rhythm.period == period * round and is_pace(rhythm.checks, round)
   }
 
   claim terminates
-  claim result.size == wanted.size and every i, rhythm in wanted {
-    result[i].period == length
-      and result[i].checks == rhythm.checks
-      and (0 < rhythm.checks < round or result[i].phase == rhythm.phase)
-  }
+  claim result.size == wanted.size
+    and every i, rhythm in wanted { is_timed(result[i], rhythm, round) }
 
-  turns = wanted.sum(rhythm => if rhythm.checks < round { i128(rhythm.checks) } else { 0 })
-  var vacant = lanes(Size((turns + round - 1) / round), length, round)
-  var placed = copy wanted
+  var placed = wanted.map(rhythm => {
+    if rhythm.checks < round { Rhythm { ..rhythm, checks: 0 } } else { rhythm }
+  })
+
+  prove every i, rhythm in wanted { rhythm.checks - round <= placed[i].checks <= rhythm.checks }
+  proof totals_differ(placed, wanted, round)
+  turns = total(wanted) - total(placed)
+  var vacant = lanes(Size((turns + round - 1) / round), period * round, round)
 
   // The fastest go first, so whatever they leave can be split to fit the rest.
   var size = round
   while size > 1 {
-    size /= 2
-    vacant = vacant.flat_map(rhythm => halves(rhythm))
-    for i, rhythm in wanted {
-      if rhythm.checks == size {
-        placed[i] = vacant.pop() else panic("the lanes hold every turn")
+    invariant size <= round and are_parts(vacant, period * round, size)
+    invariant placed.size == wanted.size and every i, rhythm in wanted {
+      if 0 < rhythm.checks < size {
+        placed[i].checks == 0
+      } else {
+        is_timed(placed[i], rhythm, round)
       }
     }
+
+    invariant checks_in(placed) + vacant.size * size >= checks_in(wanted)
+    decreases size
+
+    vacant = split(vacant, period * round, size)
+    size /= 2
+    hand_out(wanted, size, edit vacant, edit placed)
   }
 
   placed
+}
+
+fn total(rhythms: [Rhythm]) -> i128 {
+  claim result == checks_in(rhythms)
+
+  rhythms.sum(rhythm => i128(rhythm.checks))
 }
 
 // Lanes that are spread evenly through the period. Each phase is a multiple of the round, so that
@@ -46,14 +61,102 @@ pub fn arrange(wanted: [Rhythm], length: Span, round: Round) -> List<Rhythm> {
 fn lanes(count: Size, length: Span, round: Round) -> List<Rhythm> {
   require round <= length
 
+  claim result.size == count and are_parts(result, length, round)
+
   List.filled_by(count, i => {
     middle = i128(2 * i + 1) * (whole_gap / round) / (2 * count)
     Rhythm { period: length, checks: round, phase: Phase(middle * round) }
   })
 }
 
-// A rhythm's odd checks, and then its even ones.
-fn halves(rhythm: Rhythm) -> List<Rhythm> {
-  even = Rhythm { ..rhythm, checks: rhythm.checks / 2, phase: rhythm.phase / 2 }
-  [Rhythm { ..even, phase: even.phase + whole_gap / 2 }, even]
+// Splits each part of a lane into its odd checks and its even ones.
+fn split(parts: [Rhythm], length: Span, size: Round) -> List<Rhythm> {
+  proved require size > 1 and are_parts(parts, length, size)
+
+  claim result.size == 2 * parts.size and are_parts(result, length, size / 2)
+
+  var halves = List<Rhythm>()
+  for i, whole in parts {
+    invariant halves.size == 2 * i and are_parts(halves, length, size / 2)
+
+    even = Rhythm { period: length, checks: size / 2, phase: whole.phase / 2 }
+    halves.push(Rhythm { ..even, phase: even.phase + whole_gap / 2 })
+    halves.push(even)
+  }
+
+  halves
+}
+
+// Gives a vacant part of a lane to each source that wants `size` checks.
+fn hand_out(wanted: [Rhythm], size: Round, edit vacant: List<Rhythm>, edit placed: List<Rhythm>) {
+  proved require placed.size == wanted.size and every i, rhythm in wanted {
+    placed[i].checks <= rhythm.checks and (rhythm.checks != size or placed[i].checks == 0)
+  }
+
+  proved require every one in vacant { one.checks == size }
+  proved require checks_in(placed) + vacant.size * size >= checks_in(wanted)
+
+  claim placed.size == wanted.size and every i, rhythm in wanted {
+    if rhythm.checks == size { (old vacant).has(placed[i]) } else { placed[i] == (old placed)[i] }
+  }
+
+  claim vacant.is_prefix_of(old vacant)
+  claim checks_in(placed) + vacant.size * size >= checks_in(wanted)
+
+  for i, rhythm in wanted {
+    invariant placed.size == wanted.size and every j in 0..wanted.size {
+      if j < i and wanted[j].checks == size {
+        (old vacant).has(placed[j])
+      } else {
+        placed[j] == (old placed)[j]
+      }
+    }
+
+    invariant vacant.is_prefix_of(old vacant)
+    invariant checks_in(placed) + vacant.size * size >= checks_in(wanted)
+
+    if rhythm.checks == size {
+      proof falls_short(placed, wanted, i)
+      prove vacant.size > 0
+      placed[i] = vacant.pop() else panic("the lanes hold every turn")
+    }
+  }
+}
+
+// The claims above are written in terms of these definitions.
+
+pub spec fn checks_in(rhythms: [Rhythm]) -> Int { rhythms.sum(rhythm => rhythm.checks) }
+
+// The rhythm is the one that was wanted, but for its phase if it takes turns.
+pub spec fn is_timed(rhythm: Rhythm, wanted: Rhythm, round: Round) -> Bool {
+  rhythm.period == wanted.period
+    and rhythm.checks == wanted.checks
+    and (0 < wanted.checks < round or rhythm.phase == wanted.phase)
+}
+
+spec fn are_parts(parts: [Rhythm], length: Int, size: Round) -> Bool {
+  every one in parts {
+    one.period == length and one.checks == size and one.phase % size == 0
+  }
+}
+
+proof fn totals_differ(few: [Rhythm], many: [Rhythm], most: Int) {
+  require few.size == many.size
+    and every i in 0..few.size { many[i].checks - most <= few[i].checks <= many[i].checks }
+  decreases few.size
+
+  claim 0 <= checks_in(many) - checks_in(few) <= most * few.size
+
+  if few.size > 0 {
+    totals_differ(few[..few.size - 1], many[..few.size - 1], most)
+  }
+}
+
+proof fn falls_short(few: [Rhythm], many: [Rhythm], at: Int) {
+  require few.size == many.size and every i in 0..few.size { few[i].checks <= many[i].checks }
+  require 0 <= at < few.size and few[at].checks < many[at].checks
+
+  claim checks_in(few) < checks_in(many)
+
+  totals_differ(few.without(at), many.without(at), 1 << 60)
 }

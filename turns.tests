@@ -2,7 +2,7 @@
 fn offsets(counts: [Count], period: Span, round: Round) -> List<List<Int>> {
   length = period * round
   wanted = counts.map(checks => Rhythm { period: length, checks, phase: 0 })
-  arrange(wanted, length, round).map(rhythm => List.filled_by(rhythm.checks, i => rhythm.offset(i)))
+  arrange(wanted, period, round).map(rhythm => List.filled_by(rhythm.checks, i => rhythm.offset(i)))
 }
 
 test "sources that share a lane never have the same period" {
