@@ -178,7 +178,10 @@ pub fn Planner.plan(self, budget: Int, period: Duration, now: Moment, round: Int
     result.period == period and result.round_length.micros() == period.micros() * round
   }
 
-  claim if succeeds { result.spending() <= budget * round }
+  claim if succeeds {
+    result.spending() <= budget * round and result.keeps_to(budget)
+  }
+
   claim if succeeds {
     every id, source in @sources { result.provides_for(id, source.max_gap) }
   }

@@ -43,6 +43,7 @@ pub type Plan {
   // The weighted mean of the sources' freshness, or none if no source has any weight.
   pub readonly freshness: F64?,
 }
+  claim 0s < @period <= @round_length
   claim every id, share in @shares {
     share.rhythm.period == @round_length.micros()
       and (share.rhythm.takes_turns(@period.micros()) or share.rhythm.phase == phase_of(id))
@@ -66,9 +67,33 @@ pub fn Plan.checks(self) -> List<Check> {
       and any index in 0..share.checks() { check.offset.micros() == share.rhythm.offset(index) }
   }
 
+  claim every time in 0..=@round_length.micros() {
+    listed_before(result, time) == @due_before(time)
+  }
+
   var checks = List<Check>()
   for id, share in @shares {
+    invariant every time in 0..=@round_length.micros() {
+      listed_before(checks, time)
+          + _rest.entry_list().sum(later => later.value.rhythm.due_before(time))
+        == @due_before(time)
+    }
+
+    prove every time in 0..=@round_length.micros() {
+      0 <= share.rhythm.due_before(time) <= share.checks() and every index in 0..share.checks() {
+        (share.rhythm.offset(index) < time) == (index < share.rhythm.due_before(time))
+      }
+    } by {
+      spacing.due_checks_are_earlier(share.rhythm, time)
+    }
+
+    spec earlier = checks
     for index in 0..share.rhythm.checks {
+      invariant every time in 0..=@round_length.micros() {
+        listed_before(checks, time)
+          == listed_before(earlier, time) + min(index, share.rhythm.due_before(time))
+      }
+
       checks.push(Check { id, offset: share.rhythm.offset(index) * 1us })
     }
   }
@@ -96,7 +121,10 @@ pub fn make(requests: [Request], budget: Int, period: Interval, round: Round) ->
     result.period == period and result.round_length == period * round
   }
 
-  claim if succeeds { result.spending() <= budget * round }
+  claim if succeeds {
+    result.spending() <= budget * round and result.keeps_to(budget)
+  }
+
   claim if succeeds {
     every request in requests { result.provides_for(request.id, request.max_gap) }
   }
@@ -149,11 +177,19 @@ pub fn make(requests: [Request], budget: Int, period: Interval, round: Round) ->
 
   prove if round == 1 { identical(demands, demands_for(requests, period)) }
 
+  prove turns.checks_in(wanted) == counts.sum()
+  prove every start: Int { turns.load(rhythms, start, period.micros()) <= budget }
+
   var shares = Map<Text, Share>()
   for i, request in requests {
     invariant shares.values().sum(share => share.checks()) <= counts[..i].sum()
     invariant every j in 0..i {
       shares.get(requests[j].id) is some(share) and share.rhythm == rhythms[j]
+    }
+
+    invariant every start: Int {
+      shares.values().sum(share => share.rhythm.due_in(start, period.micros()))
+        == turns.load(rhythms[..i], start, period.micros())
     }
 
     invariant shares.size == i and every j in i..requests.size { not shares.has(requests[j].id) }
@@ -250,6 +286,21 @@ proof fn turns_are_far_apart(max_gap: Span, period: Span, round: Round) {
 
 pub spec fn Plan.spending(self) -> Int { @shares.values().sum(share => share.checks()) }
 
+// While the plan repeats, no stretch of one period has more checks due than the budget.
+pub spec fn Plan.keeps_to(self, budget: Int) -> Bool {
+  every start: Int {
+    @shares.values().sum(share => share.rhythm.due_in(start, @period.micros())) <= budget
+  }
+}
+
+pub spec fn Plan.due_before(self, time: Int) -> Int {
+  @shares.values().sum(share => share.rhythm.due_before(time))
+}
+
+pub spec fn listed_before(checks: [Check], time: Int) -> Int {
+  checks.count(check => check.offset.micros() < time)
+}
+
 pub spec fn Plan.gives_turns_to(self, id: Str) -> Bool {
   @shares.get(id) is some(share) and share.rhythm.takes_turns(@period.micros())
 }
@@ -296,6 +347,41 @@ pub spec fn reports_on(plan: Plan, requests: [Request]) -> Bool {
 
 pub spec fn is_listed(checks: [Check], id: Str, micros: Int) -> Bool {
   any check in checks { check.id == id and check.offset.micros() == micros }
+}
+
+// A stretch of one period holds at most the budget of the listed checks, wherever in the round it
+// starts. It may run on into the next round of the same plan.
+pub proof fn no_stretch_is_crowded(plan: Plan, budget: Int, start: Int) {
+  require plan.keeps_to(budget) and 0 <= start < plan.round_length.micros()
+
+  spec checks = plan.checks()
+  spec length = plan.round_length.micros()
+  spec end = start + plan.period.micros()
+
+  claim checks.count(check => start <= check.offset.micros() < end)
+      + checks.count(check => length + check.offset.micros() < end)
+    <= budget
+
+  spec shares = plan.shares.values()
+  prove every check in checks { 0 <= check.offset.micros() < length }
+  prove checks.count(check => start <= check.offset.micros() < end)
+    == listed_before(checks, end) - listed_before(checks, start)
+  prove checks.count(check => length + check.offset.micros() < end)
+    == listed_before(checks, end - length)
+  prove shares.sum(share => share.rhythm.due_in(start, plan.period.micros()))
+    == plan.due_before(end) - plan.due_before(start)
+  if end > length {
+    prove every share in shares {
+      share.rhythm.due_before(end) == share.rhythm.due_before(end - length) + share.checks()
+    } by {
+      spacing.checks_come_round(share.rhythm, end - length, length, share.checks())
+    }
+
+    prove plan.due_before(end) == plan.due_before(end - length) + plan.spending()
+    prove listed_before(checks, end) == checks.size
+  } else {
+    prove listed_before(checks, end - length) == 0
+  }
 }
 
 // A promised source is first checked within its gap, and each of its checks is followed by another

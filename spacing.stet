@@ -129,3 +129,36 @@ proof fn ends_keep_half(rhythm: Rhythm, max_gap: Span) {
   claim rhythm.checks > 0 and 2 * rhythm.offset(0) < max_gap
   claim 2 * (rhythm.period - rhythm.offset(rhythm.checks - 1)) <= max_gap + 1
 }
+
+// How many checks are due before this time, if the rhythm starts at 0 and keeps repeating.
+pub spec fn Rhythm.due_before(self, time: Int) -> Int {
+  opaque
+
+  claim (result - 1) * @period < time * @checks - @shift() <= result * @period
+
+  (time * @checks - @shift()).ceil_div(@period)
+}
+
+pub spec fn Rhythm.shift(self) -> Int { @phase * @period / whole_gap }
+
+// How many checks are due in the stretch of time from `start` up to `start + span`.
+pub spec fn Rhythm.due_in(self, start: Int, span: Int) -> Int {
+  @due_before(start + span) - @due_before(start)
+}
+
+// A span that's a whole number of gaps holds that many checks, wherever it starts.
+pub proof fn checks_come_round(rhythm: Rhythm, start: Int, span: Int, gaps: Int) {
+  require span * rhythm.checks == gaps * rhythm.period
+
+  claim rhythm.due_in(start, span) == gaps
+}
+
+// `due_before` counts the offsets that are before a time in the first round.
+pub proof fn due_checks_are_earlier(rhythm: Rhythm, time: Int) {
+  require 0 <= time <= rhythm.period
+
+  claim 0 <= rhythm.due_before(time) <= rhythm.checks
+  claim every index in 0..rhythm.checks {
+    (rhythm.offset(index) < time) == (index < rhythm.due_before(time))
+  }
+}

@@ -4,6 +4,8 @@
 // exactly one of its checks, wherever it starts. Sources take turns by sharing a lane: it's split
 // into its even and odd checks, and those are split again, until the parts are the right size.
 
+part proofs/stretches
+
 import ./paces { Count, Round, is_pace }
 import ./spacing { Phase, Rhythm, Span, whole_gap }
 
@@ -18,6 +20,10 @@ pub fn arrange(wanted: [Rhythm], period: Span, round: Round) -> List<Rhythm> {
   claim result.size == wanted.size
     and every i, rhythm in wanted { is_timed(result[i], rhythm, round) }
 
+  claim every start: Int {
+    load(result, start, period) * round < checks_in(wanted) + round
+  }
+
   var placed = wanted.map(rhythm => {
     if rhythm.checks < round { Rhythm { ..rhythm, checks: 0 } } else { rhythm }
   })
@@ -26,6 +32,13 @@ pub fn arrange(wanted: [Rhythm], period: Span, round: Round) -> List<Rhythm> {
   proof totals_differ(placed, wanted, round)
   turns = total(wanted) - total(placed)
   var vacant = lanes(Size((turns + round - 1) / round), period * round, round)
+
+  prove every start: Int {
+    load(placed + vacant, start, period) * round < checks_in(wanted) + round
+  } by {
+    whole_checks_are_level(placed, start, period, round)
+    whole_checks_are_level(vacant, start, period, round)
+  }
 
   // The fastest go first, so whatever they leave can be split to fit the rest.
   var size = round
@@ -40,11 +53,19 @@ pub fn arrange(wanted: [Rhythm], period: Span, round: Round) -> List<Rhythm> {
     }
 
     invariant checks_in(placed) + vacant.size * size >= checks_in(wanted)
+    invariant every start: Int {
+      load(placed + vacant, start, period) * round < checks_in(wanted) + round
+    }
+
     decreases size
 
     vacant = split(vacant, period * round, size)
     size /= 2
     hand_out(wanted, size, edit vacant, edit placed)
+  }
+
+  prove every start: Int { load(vacant, start, period) >= 0 } by {
+    load_is_a_count(vacant, start, period)
   }
 
   placed
@@ -74,13 +95,25 @@ fn split(parts: [Rhythm], length: Span, size: Round) -> List<Rhythm> {
   proved require size > 1 and are_parts(parts, length, size)
 
   claim result.size == 2 * parts.size and are_parts(result, length, size / 2)
+  claim have_same_load(result, parts)
 
   var halves = List<Rhythm>()
   for i, whole in parts {
     invariant halves.size == 2 * i and are_parts(halves, length, size / 2)
+    invariant have_same_load(halves, parts[..i])
 
     even = Rhythm { period: length, checks: size / 2, phase: whole.phase / 2 }
-    halves.push(Rhythm { ..even, phase: even.phase + whole_gap / 2 })
+    odd = Rhythm { ..even, phase: even.phase + whole_gap / 2 }
+    prove every start: Int {
+      every span: Span {
+        whole.due_in(start, span) == odd.due_in(start, span) + even.due_in(start, span)
+      }
+    } by {
+      halves_add_up(whole, even, odd, start)
+      halves_add_up(whole, even, odd, start + span)
+    }
+
+    halves.push(odd)
     halves.push(even)
   }
 
@@ -101,6 +134,7 @@ fn hand_out(wanted: [Rhythm], size: Round, edit vacant: List<Rhythm>, edit place
   }
 
   claim vacant.is_prefix_of(old vacant)
+  claim have_same_load(placed + vacant, old placed + old vacant)
   claim checks_in(placed) + vacant.size * size >= checks_in(wanted)
 
   for i, rhythm in wanted {
@@ -113,11 +147,16 @@ fn hand_out(wanted: [Rhythm], size: Round, edit vacant: List<Rhythm>, edit place
     }
 
     invariant vacant.is_prefix_of(old vacant)
+    invariant have_same_load(placed + vacant, old placed + old vacant)
     invariant checks_in(placed) + vacant.size * size >= checks_in(wanted)
 
     if rhythm.checks == size {
       proof falls_short(placed, wanted, i)
       prove vacant.size > 0
+      prove every start: Int {
+        every span: Span { placed[i].due_in(start, span) == 0 }
+      }
+
       placed[i] = vacant.pop() else panic("the lanes hold every turn")
     }
   }
@@ -126,6 +165,17 @@ fn hand_out(wanted: [Rhythm], size: Round, edit vacant: List<Rhythm>, edit place
 // The claims above are written in terms of these definitions.
 
 pub spec fn checks_in(rhythms: [Rhythm]) -> Int { rhythms.sum(rhythm => rhythm.checks) }
+
+// How many checks of all these rhythms fall in the stretch from `start` up to `start + span`.
+pub spec fn load(rhythms: [Rhythm], start: Int, span: Int) -> Int {
+  rhythms.sum(rhythm => rhythm.due_in(start, span))
+}
+
+spec fn have_same_load(a: [Rhythm], b: [Rhythm]) -> Bool {
+  every start: Int {
+    every span: Span { load(a, start, span) == load(b, start, span) }
+  }
+}
 
 // The rhythm is the one that was wanted, but for its phase if it takes turns.
 pub spec fn is_timed(rhythm: Rhythm, wanted: Rhythm, round: Round) -> Bool {
@@ -138,25 +188,4 @@ spec fn are_parts(parts: [Rhythm], length: Int, size: Round) -> Bool {
   every one in parts {
     one.period == length and one.checks == size and one.phase % size == 0
   }
-}
-
-proof fn totals_differ(few: [Rhythm], many: [Rhythm], most: Int) {
-  require few.size == many.size
-    and every i in 0..few.size { many[i].checks - most <= few[i].checks <= many[i].checks }
-  decreases few.size
-
-  claim 0 <= checks_in(many) - checks_in(few) <= most * few.size
-
-  if few.size > 0 {
-    totals_differ(few[..few.size - 1], many[..few.size - 1], most)
-  }
-}
-
-proof fn falls_short(few: [Rhythm], many: [Rhythm], at: Int) {
-  require few.size == many.size and every i in 0..few.size { few[i].checks <= many[i].checks }
-  require 0 <= at < few.size and few[at].checks < many[at].checks
-
-  claim checks_in(few) < checks_in(many)
-
-  totals_differ(few.without(at), many.without(at), 1 << 60)
 }

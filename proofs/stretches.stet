@@ -1,0 +1,62 @@
+// Shows why sharing lanes keeps every stretch of one period within the budget.
+//
+// Whole checks and lanes put the same number of checks in every such stretch. Splitting a part of a
+// lane, or handing one to a source, moves no check.
+
+part of turns
+
+proof fn whole_checks_are_level(rhythms: [Rhythm], start: Int, period: Span, round: Round) {
+  require every rhythm in rhythms {
+    rhythm.period == period * round and rhythm.checks % round == 0
+  }
+
+  decreases rhythms.size
+
+  claim load(rhythms, start, period) * round == checks_in(rhythms)
+
+  if rhythms.last() is some(last) {
+    whole_checks_are_level(rhythms[..rhythms.size - 1], start, period, round)
+    prove period * last.checks == last.checks / round * last.period
+    spacing.checks_come_round(last, start, period, last.checks / round)
+  }
+}
+
+proof fn halves_add_up(whole: Rhythm, even: Rhythm, odd: Rhythm, time: Int) {
+  require even.period == whole.period and odd.period == whole.period
+  require even.checks * 2 == whole.checks and odd.checks == even.checks
+  require even.phase * 2 == whole.phase and odd.phase == even.phase + whole_gap / 2
+
+  claim whole.due_before(time) == even.due_before(time) + odd.due_before(time)
+
+  prove even.shift() == whole.shift() / 2 and odd.shift() == (whole.shift() + whole.period) / 2
+  prove time * whole.checks == 2 * (time * even.checks)
+  prove 2 * even.due_before(time) - 1 <= whole.due_before(time) <= 2 * even.due_before(time)
+  prove 2 * odd.due_before(time) <= whole.due_before(time) <= 2 * odd.due_before(time) + 1
+}
+
+proof fn load_is_a_count(rhythms: [Rhythm], start: Int, span: Span) {
+  claim load(rhythms, start, span) >= 0
+
+  prove every rhythm in rhythms { rhythm.due_in(start, span) >= 0 }
+}
+
+proof fn totals_differ(few: [Rhythm], many: [Rhythm], most: Int) {
+  require few.size == many.size
+    and every i in 0..few.size { many[i].checks - most <= few[i].checks <= many[i].checks }
+  decreases few.size
+
+  claim 0 <= checks_in(many) - checks_in(few) <= most * few.size
+
+  if few.size > 0 {
+    totals_differ(few[..few.size - 1], many[..few.size - 1], most)
+  }
+}
+
+proof fn falls_short(few: [Rhythm], many: [Rhythm], at: Int) {
+  require few.size == many.size and every i in 0..few.size { few[i].checks <= many[i].checks }
+  require 0 <= at < few.size and few[at].checks < many[at].checks
+
+  claim checks_in(few) < checks_in(many)
+
+  totals_differ(few.without(at), many.without(at), 1 << 60)
+}
