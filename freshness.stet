@@ -189,6 +189,7 @@ pub fn Planner.plan(self, budget: Int, period: Duration, now: Moment, round: Int
   // It's made for the caller's weights and the estimates at `now`, and has no other sources.
   spec wanted = @requests_at(now)
   claim if succeeds and round == 1 { plans.is_shared_by_gain(result, wanted, budget) }
+  claim if succeeds { plans.has_full_paces(result, wanted, budget, round) }
   claim if succeeds { plans.reports_on(result, wanted) }
 
   if budget < 0 { fail Problem.bad_budget }
@@ -206,6 +207,8 @@ pub fn Planner.plan(self, budget: Int, period: Duration, now: Moment, round: Int
     })
   }
 
+  // The prover would find this by itself, but only after a long search.
+  prove identical(requests, wanted)
   plans.make(requests, budget, period, periods)
 }
 

@@ -130,6 +130,7 @@ pub fn make(requests: [Request], budget: Int, period: Interval, round: Round) ->
   }
 
   claim if succeeds and round == 1 { is_shared_by_gain(result, requests, budget) }
+  claim if succeeds { has_full_paces(result, requests, budget, round) }
   claim if succeeds { reports_on(result, requests) }
 
   // Only the weights' ratios matter, and scaling them keeps sums and products in a float's range.
@@ -175,7 +176,7 @@ pub fn make(requests: [Request], budget: Int, period: Interval, round: Round) ->
     identical(demands[i].changes, request.rate * round_length.float_seconds())
   }
 
-  prove if round == 1 { identical(demands, demands_for(requests, period)) }
+  prove identical(demands, demands_for(requests, period, round))
 
   prove turns.checks_in(wanted) == counts.sum()
   prove every start: Int { turns.load(rhythms, start, period.micros()) <= budget }
@@ -209,7 +210,9 @@ pub fn make(requests: [Request], budget: Int, period: Interval, round: Round) ->
     }
   }
 
-  Plan { period, round_length, shares, freshness: mean_freshness(demands, counts) }
+  plan = Plan { period, round_length, shares, freshness: mean_freshness(demands, counts) }
+  prove counts_for(requests, plan) == counts
+  plan
 }
 
 fn demand_of(request: Request, period: Interval, round: Round, heaviest: F64) -> Demand {
@@ -312,15 +315,18 @@ pub spec fn Plan.provides_for(self, id: Str, max_gap: Interval?) -> Bool {
   share.rhythm.is_safe_for(gap.micros(), @period.micros())
 }
 
-// What the search should be asked for, with a round of 1. A source's weight is relative to the
-// heaviest, and its changes and its limits are those of this period.
-spec fn demands_for(requests: [Request], period: Interval) -> [Demand] {
+// What the search should be asked for. A source's weight is relative to the
+// heaviest, and its changes and its limits are those of this round.
+spec fn demands_for(requests: [Request], period: Interval, round: Round) -> [Demand] {
+  require period.micros() * round <= 1 << 60
+
   heaviest = requests.map(request => request.weight).max() else 0.0
   requests.map(request => Demand {
     weight: if heaviest > 0.0 { request.weight / heaviest } else { 0.0 },
-    changes: request.rate * period.float_seconds(),
-    least: checks_promised(request.max_gap, period, 1),
-    most: period.micros(),
+    changes: request.rate * (period * round).float_seconds(),
+    least: checks_promised(request.max_gap, period, round),
+    most: period.micros() * round,
+    round,
   })
 }
 
@@ -331,7 +337,24 @@ spec fn counts_for(requests: [Request], plan: Plan) -> [Count] {
 // The plan's checks go where they gain the most weighted freshness.
 pub spec fn is_shared_by_gain(plan: Plan, requests: [Request], budget: Int) -> Bool {
   period = Interval.of(plan.period) else return false
-  allocation.stops_at_one_price(demands_for(requests, period), counts_for(requests, plan), budget)
+  allocation.stops_at_one_price(
+    demands_for(requests, period, 1),
+    counts_for(requests, plan),
+    budget,
+  )
+}
+
+// Each source has a pace that pays for its promise. In a round above 1, none with weight has room
+// to move up.
+pub spec fn has_full_paces(plan: Plan, requests: [Request], budget: Int, periods: Int) -> Bool {
+  period = Interval.of(plan.period) else return false
+  round = Round.of(periods) else return false
+  if period.micros() * round > 1 << 60 { return false }
+
+  demands = demands_for(requests, period, round)
+  counts = counts_for(requests, plan)
+  pacing.are_allowed(demands, counts, budget * round)
+    and (round == 1 or pacing.leave_no_room(demands, counts, budget * round))
 }
 
 // The plan has just these sources, each with the freshness that its own rate and checks give it.
