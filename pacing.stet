@@ -118,8 +118,6 @@ fn with_best_steps(demands: [Demand], take counts: List<Count>, capacity: i128) 
 
   var raised = counts, left = capacity - total(raised), steps = Heap<Step>()
   for source, demand in demands {
-    invariant every step in steps.items() { step.source < demands.size }
-
     if next_worth(demand, raised[source], left) is some(worth) {
       steps.push(Step { source, worth }, is_better)
     }

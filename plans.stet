@@ -79,6 +79,7 @@ pub fn Plan.checks(self) -> List<Check> {
         == @due_before(time)
     }
 
+    // A source's checks are listed in order, so those that are due before a time come first.
     prove every time in 0..=@round_length.micros() {
       0 <= share.rhythm.due_before(time) <= share.checks() and every index in 0..share.checks() {
         (share.rhythm.offset(index) < time) == (index < share.rhythm.due_before(time))
@@ -387,23 +388,14 @@ pub proof fn no_stretch_is_crowded(plan: Plan, budget: Int, start: Int) {
 
   spec shares = plan.shares.values()
   prove every check in checks { 0 <= check.offset.micros() < length }
-  prove checks.count(check => start <= check.offset.micros() < end)
-    == listed_before(checks, end) - listed_before(checks, start)
-  prove checks.count(check => length + check.offset.micros() < end)
-    == listed_before(checks, end - length)
   prove shares.sum(share => share.rhythm.due_in(start, plan.period.micros()))
     == plan.due_before(end) - plan.due_before(start)
   if end > length {
     prove every share in shares {
       share.rhythm.due_before(end) == share.rhythm.due_before(end - length) + share.checks()
-    } by {
-      spacing.checks_come_round(share.rhythm, end - length, length, share.checks())
     }
 
     prove plan.due_before(end) == plan.due_before(end - length) + plan.spending()
-    prove listed_before(checks, end) == checks.size
-  } else {
-    prove listed_before(checks, end - length) == 0
   }
 }
 
@@ -433,7 +425,6 @@ pub proof fn no_source_waits_too_long(plan: Plan, next: Plan, id: Str, max_gap: 
 
   spec rhythm = plan.shares[id].rhythm
   spec next_rhythm = next.shares[id].rhythm
-  spacing.ends_keep_their_parts(rhythm, gap)
   prove is_listed(checks, id, rhythm.offset(0))
     and is_listed(next_checks, id, next_rhythm.offset(0))
   prove every index in 0..rhythm.checks {

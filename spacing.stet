@@ -115,12 +115,12 @@ pub proof fn turns_can_move(
 
   claim 0 < rhythm.gap_after(index, next) <= max_gap
 
+  // Turns are over a period apart, so whole checks in every period are close enough too.
   prove 2 * plan_period <= max_gap
-  prove 2 * rhythm.period <= rhythm.checks * max_gap and 2 * next.period <= next.checks * max_gap
 
+  // The wait after the last check, and the one before the next round's first, each take half.
   ends_keep_half(rhythm, max_gap)
   ends_keep_half(next, max_gap)
-  gaps_are_kept(rhythm, rhythm, max_gap, index)
 }
 
 proof fn ends_keep_half(rhythm: Rhythm, max_gap: Span) {

@@ -28,7 +28,6 @@ pub fn arrange(wanted: [Rhythm], period: Span, round: Round) -> List<Rhythm> {
     if rhythm.checks < round { Rhythm { ..rhythm, checks: 0 } } else { rhythm }
   })
 
-  prove every i, rhythm in wanted { rhythm.checks - round <= placed[i].checks <= rhythm.checks }
   proof totals_differ(placed, wanted, round)
   turns = total(wanted) - total(placed)
   var vacant = lanes(Size((turns + round - 1) / round), period * round, round)

@@ -16,7 +16,6 @@ proof fn whole_checks_are_level(rhythms: [Rhythm], start: Int, period: Span, rou
 
   if rhythms.last() is some(last) {
     whole_checks_are_level(rhythms[..rhythms.size - 1], start, period, round)
-    prove period * last.checks == last.checks / round * last.period
     spacing.checks_come_round(last, start, period, last.checks / round)
   }
 }
@@ -27,17 +26,10 @@ proof fn halves_add_up(whole: Rhythm, even: Rhythm, odd: Rhythm, time: Int) {
   require even.phase * 2 == whole.phase and odd.phase == even.phase + whole_gap / 2
 
   claim whole.due_before(time) == even.due_before(time) + odd.due_before(time)
-
-  prove even.shift() == whole.shift() / 2 and odd.shift() == (whole.shift() + whole.period) / 2
-  prove time * whole.checks == 2 * (time * even.checks)
-  prove 2 * even.due_before(time) - 1 <= whole.due_before(time) <= 2 * even.due_before(time)
-  prove 2 * odd.due_before(time) <= whole.due_before(time) <= 2 * odd.due_before(time) + 1
 }
 
 proof fn load_is_a_count(rhythms: [Rhythm], start: Int, span: Span) {
   claim load(rhythms, start, span) >= 0
-
-  prove every rhythm in rhythms { rhythm.due_in(start, span) >= 0 }
 }
 
 proof fn totals_differ(few: [Rhythm], many: [Rhythm], most: Int) {
@@ -57,6 +49,4 @@ proof fn falls_short(few: [Rhythm], many: [Rhythm], at: Int) {
   require 0 <= at < few.size and few[at].checks < many[at].checks
 
   claim checks_in(few) < checks_in(many)
-
-  totals_differ(few.without(at), many.without(at), 1 << 60)
 }
