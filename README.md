@@ -83,12 +83,13 @@ Checks can't reveal a rate far above their own. If every check finds a change, t
 Planning 10 million checks for a million sources takes about 3 seconds, and listing them 1 more, in under 1 GB (bench/main.stet). With a round of 128 and 12.8 million checks, planning takes 5 to 7 seconds (bench/rounds.stet). The list has an item for each check, while the plan has one for each source.
 
 ## What's proved
-- A plan never lists more checks than its budget, and lists them in order.
-- A promised source is first checked within its maximum gap, and never waits longer than that for its next check. That holds when the plan repeats, and when any other plan with that promise takes over at a period's end.
-- With a valid budget and period, planning is refused exactly when the promises need more checks than the budget has, and the shortfall is exact.
-- While a plan repeats, each of a source's gaps is within a microsecond of an equal share of the period.
-- A plan has all of your sources and no others. It's made from your weights and promises, its own period, and the estimates that `changes_per` gives at `now`. Each share's `freshness` is the formula's value for that source's estimate and checks.
-- No other whole numbers of checks that fit the budget and keep the promises gain more weighted freshness in total, up to rounding, with at most one check a microsecond for each source. This assumes that a source's later checks gain no more than its earlier ones. If rounding lets one gain up to `r` more, the plan is within `2 * budget * r` of the best. What a check gains is taken from the code (proofs/most_gain.stet).
+- A plan lists its checks in order. While it repeats, no stretch of one period holds more of them than the budget, wherever it starts and however long the round is.
+- A promised source is first checked within its maximum gap, and never waits longer than that for its next check. That holds when the plan repeats, and when any other plan with that promise takes over at a round's end, provided that it has the same period or neither plan has that source taking turns.
+- With a valid budget, period and round, planning is refused exactly when the promises cost more than the budget. Each costs its slowest allowed pace, and the total is rounded up once. The need that's reported is the smallest budget that's accepted.
+- While a plan repeats, each of a source's gaps is within a microsecond of an equal share of the round.
+- Each source has one of the allowed paces. With a round above 1, no source with weight has room in the budget to move up to a faster one, with at most one check a microsecond for each source. A weight counts here unless its ratio to the heaviest rounds to 0.
+- A plan has all of your sources and no others. It has the period and the round that you gave. Each share's `freshness` is the formula's value for that source's checks, and the estimate that `changes_per` gives at `now`.
+- With a round of 1, no other whole numbers of checks that fit the budget and keep the promises gain more freshness in total, by your weights and those estimates, up to rounding, with at most one check a microsecond for each source. This assumes that a source's later checks gain no more than its earlier ones. If rounding lets one gain up to `r` more, the plan is within `2 * budget * r` of the best. What a check gains is taken from the code (proofs/most_gain.stet).
 - A planner keeps the starting interval and the half-life that you gave it, and passes them to every estimate. A source's first observation only records its time, and each later one adds the whole gap since the last to that source's evidence. The arithmetic on that evidence is only tested.
 - A call changes only what it names. `set_weight` and `set_max_gap` keep the rest of the source, including its evidence and the time of its last check. `observe` keeps its weight and its promise. No call on one source changes another, or the settings, and a source that's added starts with nothing observed.
 - Calls are rejected only for the bad input that `Problem` lists, or for a shortfall, and a rejected call changes nothing.
@@ -99,8 +100,9 @@ The proofs assume that memory doesn't run out, and that the search for an estima
 ## What's only tested
 - The formulas for freshness and for what a check gains, against simulated sources and high-precision values. Tests also find that gains are positive and diminish, with an `r` of at most 1e-15 where the heaviest weight is 1.
 - That the most gain means the freshest plan, which rests on those formulas and on weighting them. Small plans are compared with an exhaustive search, for periods from milliseconds to years. In large ones, moving checks between two sources mustn't help.
+- That a round above 1 is at least as fresh as the best paces with one check fewer per period, and as a round of 1, and that a source with no weight gets only what its promise costs. Small plans are compared with an exhaustive search. In a simulation of 300 feeds, hourly plans with a round of 16 or 32 come within 0.01 of the freshness of daily ones.
 - The weighted mean in `plan.freshness`.
 - The estimates and their fading, against simulated sources and a plain version that keeps every observation, with varied settings and edits. That an estimated rate is never zero or infinite is tested on gaps and settings from a microsecond to the longest Duration.
 - The default settings, which `Problem` a rejected call gives, and its message.
 - The example above, including with empty plans and late checks.
-- That sources are staggered, in the same way from one release to the next.
+- That checks are staggered, and whole checks in the same way from one release to the next.
