@@ -39,7 +39,9 @@ pub fn slowest_keeping(max_gap: Span, period: Span, round: Round) -> Count {
   periods = max_gap / 2 / period
   if periods < 2 { return checks_needed(period, max_gap) * round }
 
+  // This is the largest power of two that's within both `periods` and the round.
   apart = step_at(periods, round)
+
   prove round / apart * apart == round and 2 * apart * period <= max_gap
   prove 2 * apart * period * (round / apart) <= max_gap * (round / apart)
   prove apart == round or max_gap < 4 * apart * period

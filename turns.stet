@@ -24,6 +24,7 @@ pub fn arrange(wanted: [Rhythm], period: Span, round: Round) -> List<Rhythm> {
     load(result, start, period) * round < checks_in(wanted) + round
   }
 
+  // A source that takes turns has no checks until it's handed a part of a lane.
   var placed = wanted.map(rhythm => {
     if rhythm.checks < round { Rhythm { ..rhythm, checks: 0 } } else { rhythm }
   })
