@@ -80,7 +80,7 @@ A longer round reaches more sources, but new sources and estimates wait longer f
 
 Checks can't reveal a rate far above their own. If every check finds a change, the estimate only reaches a few changes per check, so it's too low for a very fast source, and that source's expected freshness is too high. A promise is about the planned times, so leave room in `max_gap` for checks that run late.
 
-Planning 10 million checks for a million sources takes about 3 seconds, and listing them 1 more, in under 1 GB (bench/main.stet). With a round of 128 and 12.8 million checks, planning takes 5 to 7 seconds (bench/rounds.stet). The list has an item for each check, while the plan has one for each source.
+Planning 10 million checks for a million sources takes 3 to 5 seconds, and listing them 1 more, in under 1 GB (bench/main.stet). With a round of 128 and 12.8 million checks, planning takes 5 to 7 seconds (bench/rounds.stet). The list has an item for each check, while the plan has one for each source.
 
 ## What's proved
 - A plan lists its checks in order. While it repeats, no stretch of one period holds more of them than the budget, wherever it starts and however long the round is.
