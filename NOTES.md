@@ -1,28 +1,31 @@
 # Notes
 
 ## Open questions about the spec
-There are none.
+- **Should a promise win over a minimum gap?** The ticket doesn't say what happens if no pace keeps both. That can be so even where the minimum is the shorter: no pace in an hour has gaps of 25 to 28 minutes. For now the promise wins, and the source gets the slowest pace that keeps it. Dropping the promise would break rule 2, and refusing to plan would break rule 3. Nothing tells the caller, beyond the source's checks in the plan.
 
 ## Rules that must always hold
 1. However long the round, no period has more checks than my budget, nor has any stretch of that length while a plan repeats.
 2. If I follow the plan, a source that I promised a maximum gap never waits longer, even when the plan repeats or the next one takes over at the end of a round. That isn't required where the period changes and either plan has that source taking turns.
 3. Planning is refused only if my promises really need more checks than I have. The reported need is the smallest budget that's accepted, and I'm told exactly how many are missing.
-4. With a round of 1, no other way of sharing out my checks keeps my promises and leaves my sources fresher, up to rounding. With a longer round, up to rounding, the plan is at least as fresh as the best choice of paces with one check fewer per period, and as the plan with a round of 1, and it leaves no room for a source with weight to move up to its next pace.
+4. With a round of 1, no other way of sharing out my checks keeps my promises and leaves my sources fresher, up to rounding. With a longer round, up to rounding, the plan is at least as fresh as the best choice of paces with one check fewer per period, and as the plan with a round of 1, and it leaves no room for a source with weight to move up to its next pace. All of this counts only the paces that each source may have. So where a promise overrides a minimum gap in the plan with a round of 1, that source counts at the fastest pace that it may have in the longer round.
 5. A source's checks are evenly spaced, also when the plan repeats.
 6. An estimate allows for changes that I couldn't see between two checks, and is never zero or infinite.
 7. A call that's refused changes nothing.
-8. Changing or removing one source leaves the others alone, and a new weight or promise loses nothing that was observed.
+8. Changing or removing one source leaves the others alone, and a new weight or promise loses nothing that was observed. Setting or withdrawing a minimum gap loses nothing either, and changes nothing else that I've told the planner.
 9. Estimates and plans go by the starting interval, the half-life, the period and the round that I gave.
+10. No weight, estimate or budget, however large, brings a source's checks closer together than its minimum gap while a plan repeats. Only its own promise can, if no pace keeps both, and then it gets just what the promise costs.
 
 ## Other rules
 - A round is a power of two from 1 to 65,536 periods, and 1 by default. Any other, or one that's too long to be a Duration, is bad input.
 - A source gets no checks, a whole number in every period, or a turn every 2, 4, 8... periods, up to the round.
 - A promised source takes turns only if they're at most half its maximum gap apart. A promise costs its slowest allowed pace, and the costs are added exactly and rounded up once.
+- A source with a minimum gap gets only paces whose checks are at least that far apart, or none if the gap is longer than the round, unless its promise needs more. The checks that this saves go to other sources, or are left unspent if none can use them.
+- A minimum gap is about one plan as it repeats. When a new plan takes over, a source's first check in it may come sooner.
 - A source's first observation only records its time, since there's no earlier check to compare it with.
 - An observation must be later than the source's last one.
 - If `now` is before a source's last observation, its evidence is taken as it stood at that observation.
 - A weight is finite and not negative. A source with a weight of 0 gets only what its promise costs. So does one whose weight is so small beside the heaviest that their ratio rounds to 0.
-- A budget may be 0. A period, a maximum gap, a starting interval and a half-life must be longer than 0s.
+- A budget may be 0. A period, a maximum gap, a minimum gap, a starting interval and a half-life must be longer than 0s.
 - Sources with whole checks are staggered by a hash of their ids, and turns are spread evenly through the period. So checks of different sources may fall close together, or at the same moment.
 - The same calls in the same order give the same plan, even where sources are tied.
 
