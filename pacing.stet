@@ -48,7 +48,8 @@ pub fn weighted_freshness(demands: [Demand], counts: [Count]) -> F64 {
 }
 
 // The best plan with a round of 1, repeated through this round, or none if there's no such plan.
-// A source with no weight is still given only what its promise costs in this round.
+// A source with no weight is still given only what its promise costs in this round. One that has to
+// take turns, but whose promise costs a whole check in a round of 1, gets its fastest turn instead.
 fn without_turns(demands: [Demand], budget: Int, round: Round) -> List<Count>? {
   proved require are_for(round, demands)
 
@@ -58,7 +59,7 @@ fn without_turns(demands: [Demand], budget: Int, round: Round) -> List<Count>? {
     weight: demand.weight,
     changes: demand.changes / F64(round),
     least: demand.least.ceil_div(round),
-    most: demand.most / round,
+    most: max(demand.most / round, demand.least.ceil_div(round)),
   })
 
   if each_period.sum(demand => i128(demand.least)) > budget { return none }
@@ -70,8 +71,8 @@ fn without_turns(demands: [Demand], budget: Int, round: Round) -> List<Count>? {
       demands[j].least <= repeated[j] <= demands[j].most and is_pace(repeated[j], round)
     }
 
-    prove demand.least <= counts[i] * round <= demand.most
-    repeated.push(if demand.weight > 0.0 { counts[i] * round } else { demand.least })
+    pace = min(counts[i] * round, demand.most)
+    repeated.push(if demand.weight > 0.0 { pace } else { demand.least })
   }
 
   repeated
@@ -158,7 +159,7 @@ fn next_worth(demand: Demand, pace: Count, left: i128) -> Price? {
 
 pub spec fn are_for(round: Round, demands: [Demand]) -> Bool {
   every demand in demands {
-    demand.round == round and is_pace(demand.least, round) and demand.most % round == 0
+    demand.round == round and is_pace(demand.least, round) and is_pace(demand.most, round)
   }
 }
 

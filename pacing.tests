@@ -26,3 +26,15 @@ test "a huge budget is spent quickly, even on checks that gain too little for a 
   capped = Demand { ..demand(4, 1.0, 1.0), most: 8 }
   expect choose_paces([capped, demand(4, 1e-320, 1.0)], 1 << 50, 4) == [8, (1 << 52) - 8]
 }
+
+test "a source whose fastest pace is a turn leaves the rest to the others" {
+  slow = Demand { ..demand(8, 1.0, 1.0), most: 2 }
+  expect choose_paces([slow, demand(8, 1e-3, 1.0), demand(8, 1e-4, 1.0)], 2, 8) == [2, 8, 4]
+  expect choose_paces([slow, Demand { ..slow, most: 0 }], 2, 8) == [2, 0]
+}
+
+test "a promised source that has to take turns keeps to them, even where whole checks are best" {
+  slow = Demand { ..demand(4, 1.0, 1.0, least: 1), most: 2 }
+  light = demand(4, 0.05, 0.01)
+  expect choose_paces([demand(4, 1.0, 40.0), light, light, light, slow], 3, 4) == [8, 1, 1, 0, 2]
+}
