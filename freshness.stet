@@ -24,6 +24,7 @@ pub type Problem =
   | duplicate_source(Text)
   | bad_weight(Text)
   | bad_max_gap(Text)
+  | bad_min_gap(Text)
   | not_after_last_check(id: Text, last_check: Moment)
   | bad_starting_interval
   | bad_half_life
@@ -38,6 +39,7 @@ pub Problem is Shown {
       :duplicate_source(id) => "there's already a source called {id}"
       :bad_weight(id) => "the weight of {id} must be a finite number, and 0 or more"
       :bad_max_gap(id) => "the maximum gap of {id} must be longer than 0s"
+      :bad_min_gap(id) => "the minimum gap of {id} must be longer than 0s"
       :not_after_last_check(id, last_check) => "a check of {id} must be later than {last_check}"
       :bad_starting_interval => "the starting interval must be longer than 0s"
       :bad_half_life => "the half-life must be longer than 0s"
@@ -48,7 +50,13 @@ pub Problem is Shown {
   }
 }
 
-type Source { weight: Weight, max_gap: Interval?, last_check: Moment?, evidence: Evidence }
+type Source {
+  weight: Weight,
+  max_gap: Interval?,
+  min_gap: Interval?,
+  last_check: Moment?,
+  evidence: Evidence,
+}
 
 pub type Planner { starting_interval: Interval, half_life: Interval, sources: Map<Text, Source> }
   claim every pub method {
@@ -72,10 +80,21 @@ pub fn Planner.new(starting_interval: Duration = 24h, half_life: Duration = 14 *
 }
 
 // The weight says how much this source's freshness matters beside the others'. A `max_gap` is a
-// promise that its checks will never be further apart than that.
-pub fn Planner.add(edit self, id: Str, weight: F64 = 1.0, max_gap: Duration? = none) fails Problem {
-  claim succeeds == (not (old self).has(id) and is_weight(weight) and is_max_gap(max_gap))
-  claim if succeeds { @has(id) and @promise_to(id) == max_gap }
+// promise that its checks will never be further apart than that. A `min_gap` keeps them at least
+// that far apart while a plan repeats. If no pace keeps both gaps, the promise wins.
+pub fn Planner.add(
+  edit self,
+  id: Str,
+  weight: F64 = 1.0,
+  max_gap: Duration? = none,
+  min_gap: Duration? = none,
+) fails Problem {
+  claim succeeds
+    == (not (old self).has(id) and is_weight(weight) and is_gap(max_gap) and is_gap(min_gap))
+  claim if succeeds {
+    @has(id) and @promise_to(id) == max_gap and @min_gap_of(id) == min_gap
+  }
+
   claim if succeeds {
     @sources[id].weight == weight and @sources[id].is_unobserved()
   }
@@ -86,6 +105,7 @@ pub fn Planner.add(edit self, id: Str, weight: F64 = 1.0, max_gap: Duration? = n
   @sources[id] = Source {
     weight: checked_weight(id, weight),
     max_gap: checked_max_gap(id, max_gap),
+    min_gap: checked_min_gap(id, min_gap),
     last_check: none,
     evidence: Evidence.new(),
   }
@@ -115,7 +135,7 @@ pub fn Planner.set_weight(edit self, id: Str, weight: F64) fails Problem {
 
 // Makes or changes a promise, or withdraws it if `max_gap` is none.
 pub fn Planner.set_max_gap(edit self, id: Str, max_gap: Duration?) fails Problem {
-  claim succeeds == (@has(id) and is_max_gap(max_gap))
+  claim succeeds == (@has(id) and is_gap(max_gap))
   claim if succeeds { @promise_to(id) == max_gap }
   claim if succeeds {
     identical(@sources[id], Source { ..(old self).sources[id], max_gap: @sources[id].max_gap })
@@ -125,6 +145,20 @@ pub fn Planner.set_max_gap(edit self, id: Str, max_gap: Duration?) fails Problem
 
   edit source = @sources.get(id) else fail :unknown_source(id)
   source.max_gap = checked_max_gap(id, max_gap)
+}
+
+// Sets or changes a minimum gap, or withdraws it if `min_gap` is none.
+pub fn Planner.set_min_gap(edit self, id: Str, min_gap: Duration?) fails Problem {
+  claim succeeds == (@has(id) and is_gap(min_gap))
+  claim if succeeds { @min_gap_of(id) == min_gap }
+  claim if succeeds {
+    identical(@sources[id], Source { ..(old self).sources[id], min_gap: @sources[id].min_gap })
+  }
+
+  claim @keeps_all_but(id, old self)
+
+  edit source = @sources.get(id) else fail :unknown_source(id)
+  source.min_gap = checked_min_gap(id, min_gap)
 }
 
 // Records a check, and whether the source had changed since the last one that was recorded. A
@@ -203,6 +237,7 @@ pub fn Planner.plan(self, budget: Int, period: Duration, now: Moment, round: Int
       id,
       weight: source.weight,
       max_gap: source.max_gap,
+      min_gap: source.min_gap,
       rate: @rate_of(source, now),
     })
   }
@@ -230,12 +265,17 @@ fn checked_max_gap(id: Str, max_gap: Duration?) -> Interval? fails Problem {
   Interval.of(gap) else fail :bad_max_gap(id)
 }
 
+fn checked_min_gap(id: Str, min_gap: Duration?) -> Interval? fails Problem {
+  gap = try min_gap
+  Interval.of(gap) else fail :bad_min_gap(id)
+}
+
 // The claims above are written in terms of these definitions.
 
 spec fn is_weight(weight: F64) -> Bool { weight.is_finite() and weight >= 0.0 }
 
-spec fn is_max_gap(max_gap: Duration?) -> Bool {
-  if max_gap is some(gap) { gap > 0s } else { true }
+spec fn is_gap(gap: Duration?) -> Bool {
+  if gap is some(length) { length > 0s } else { true }
 }
 
 spec fn is_round(round: Int, period: Duration) -> Bool {
@@ -259,6 +299,11 @@ pub spec fn Planner.promise_to(self, id: Str) -> Duration? {
   try source.max_gap
 }
 
+pub spec fn Planner.min_gap_of(self, id: Str) -> Duration? {
+  source = try @sources.get(id)
+  try source.min_gap
+}
+
 spec fn Source.is_unobserved(self) -> Bool {
   @last_check is none and identical(@evidence, Evidence.new())
 }
@@ -280,12 +325,13 @@ spec fn Planner.estimate(self, source: Source, now: Moment) -> F64 {
   source.evidence.rate(@starting_interval, weight_left(age, @half_life))
 }
 
-// Every source, with the weight and the promise that it was given, and its estimate at `now`.
+// Every source, with the weight and the gaps that it was given, and its estimate at `now`.
 spec fn Planner.requests_at(self, now: Moment) -> [Request] {
   @sources.entry_list().map(entry => Request {
     id: entry.key,
     weight: entry.value.weight,
     max_gap: entry.value.max_gap,
+    min_gap: entry.value.min_gap,
     rate: @estimate(entry.value, now),
   })
 }

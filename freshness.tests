@@ -97,7 +97,7 @@ test "bad settings are rejected" {
 
 test "a bad call is rejected, and changes nothing" {
   var planner = Planner.new()
-  planner.add("news", weight: 2.0, max_gap: 1h)
+  planner.add("news", weight: 2.0, max_gap: 1h, min_gap: 1m)
   now = planner.watch("news", 3, changes_every: 2)
   before = copy planner
 
@@ -106,13 +106,16 @@ test "a bad call is rejected, and changes nothing" {
   expect planner.add("news") fails :duplicate_source("news")
   expect planner.add("blog", weight) fails :bad_weight("blog")
   expect planner.add("blog", max_gap: gap) fails :bad_max_gap("blog")
+  expect planner.add("blog", min_gap: gap) fails :bad_min_gap("blog")
   expect planner.set_weight("news", weight) fails :bad_weight("news")
   expect planner.set_max_gap("news", gap) fails :bad_max_gap("news")
+  expect planner.set_min_gap("news", gap) fails :bad_min_gap("news")
   expect planner.observe("news", now + gap, true) fails :not_after_last_check("news", now)
 
   expect planner.remove("blog") fails :unknown_source("blog")
   expect planner.set_weight("blog", 1.0) fails :unknown_source("blog")
   expect planner.set_max_gap("blog", none) fails :unknown_source("blog")
+  expect planner.set_min_gap("blog", none) fails :unknown_source("blog")
   expect planner.observe("blog", now, true) fails :unknown_source("blog")
   expect planner.changes_per("blog", day, now) fails :unknown_source("blog")
   expect planner == before
@@ -123,6 +126,7 @@ test "a refusal says what was wrong, and with which source" {
   expect "{Problem.duplicate_source("a")}" == "there's already a source called a"
   expect "{Problem.bad_weight("a")}" == "the weight of a must be a finite number, and 0 or more"
   expect "{Problem.bad_max_gap("a")}" == "the maximum gap of a must be longer than 0s"
+  expect "{Problem.bad_min_gap("a")}" == "the minimum gap of a must be longer than 0s"
   expect "{Problem.not_after_last_check("a", start)}" == "a check of a must be later than {start}"
   expect "{Problem.bad_starting_interval}" == "the starting interval must be longer than 0s"
   expect "{Problem.bad_half_life}" == "the half-life must be longer than 0s"

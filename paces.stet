@@ -60,6 +60,18 @@ pub fn slowest_keeping(max_gap: Span, period: Span, round: Round) -> Count {
   round / apart
 }
 
+// The fastest pace whose checks are at least `min_gap` apart. It's 0 if even one is too often.
+pub fn fastest_leaving(min_gap: Span, period: Span, round: Round) -> Count {
+  require period * round <= 1 << 60
+
+  claim is_pace(result, round) and result * min_gap <= period * round
+  claim every pace: Count {
+    if is_pace(pace, round) and pace * min_gap <= period * round { pace <= result }
+  }
+
+  fastest_within(period * round / min_gap, round)
+}
+
 // The claims above are written in terms of these definitions.
 
 // No checks, a whole number in every period, or a turn every 2, 4, 8... periods.

@@ -26,3 +26,9 @@ expect slowest_keeping(239, 60, 8) == 8
 expect slowest_keeping(240, 60, 8) == 4
 expect slowest_keeping(1 << 60, 60, 8) == 1
 expect slowest_keeping(1 << 60, 60, 1) == 1
+
+expect fastest_leaving(20, 60, 8) == 24
+expect fastest_leaving(21, 60, 8) == 16
+expect fastest_leaving(61, 60, 8) == 4
+expect fastest_leaving(480, 60, 8) == 1
+expect fastest_leaving(481, 60, 8) == 0

@@ -1,7 +1,7 @@
 // A repeating plan of checks, and how one is made from what's known of the sources.
 
 import ./allocation { Demand }
-import ./paces { Count, Round, slowest_keeping }
+import ./paces { Count, Round, fastest_leaving, slowest_keeping }
 import ./pacing { choose_paces, weighted_freshness }
 import ./poisson
 import ./spacing { Rhythm, Span, phase_of }
@@ -11,7 +11,7 @@ pub type Weight = F64 where it.is_finite() and it >= 0.0
 pub type Interval = Duration where it > 0s
 
 // A source as the plan sees it. The rate is in changes per second.
-pub data Request { id: Str, weight: Weight, max_gap: Interval?, rate: F64 }
+pub data Request { id: Str, weight: Weight, max_gap: Interval?, min_gap: Interval?, rate: F64 }
 
 // The promises need more checks in each period than the budget has. Enough tiny gaps would
 // overflow an Int, so these are wider.
@@ -220,8 +220,8 @@ fn demand_of(request: Request, period: Interval, round: Round, heaviest: F64) ->
   require period.micros() * round <= 1 << 60
 
   claim result.least == checks_promised(request.max_gap, period, round)
-  claim result.round == round and result.most == period.micros() * round
-  claim paces.is_pace(result.least, round) and result.most % round == 0
+  claim result.round == round and result.most == checks_allowed(request, period, round)
+  claim paces.is_pace(result.least, round) and paces.is_pace(result.most, round)
   claim if request.max_gap is some(gap) {
     paces.keeps(result.least, gap.micros(), period.micros(), round)
   }
@@ -230,16 +230,25 @@ fn demand_of(request: Request, period: Interval, round: Round, heaviest: F64) ->
     proof turns_are_far_apart(gap.micros(), period.micros(), round)
   }
 
+  least = if request.max_gap is some(gap) {
+    slowest_keeping(gap.micros(), period.micros(), round)
+  } else {
+    0
+  }
+
+  most = if request.min_gap is some(gap) {
+    // If no pace keeps both gaps, the promise wins, and gets only what it costs.
+    max(fastest_leaving(gap.micros(), period.micros(), round), least)
+  } else {
+    // Two checks in the same microsecond would be no better than one.
+    period.micros() * round
+  }
+
   Demand {
     weight: if heaviest > 0.0 { request.weight / heaviest } else { 0.0 },
     changes: request.rate * (period * round).float_seconds(),
-    least: if request.max_gap is some(gap) {
-      slowest_keeping(gap.micros(), period.micros(), round)
-    } else {
-      0
-    },
-    // Two checks in the same microsecond would be no better than one.
-    most: period.micros() * round,
+    least,
+    most,
     round,
   }
 }
@@ -288,6 +297,17 @@ proof fn turns_are_far_apart(max_gap: Span, period: Span, round: Round) {
   if round > 1 { turns_are_far_apart(max_gap, period, round / 2) }
 }
 
+// The most checks that a source may have in a round: the fastest pace that its minimum gap allows,
+// or what its promise costs if that's more.
+spec fn checks_allowed(request: Request, period: Interval, round: Round) -> Int {
+  require period.micros() * round <= 1 << 60
+
+  length = period.micros() * round
+  gap = request.min_gap else return length
+  fastest = paces.fastest_within(length / gap.micros(), round)
+  max(fastest, checks_promised(request.max_gap, period, round))
+}
+
 pub spec fn Plan.spending(self) -> Int { @shares.values().sum(share => share.checks()) }
 
 // While the plan repeats, no stretch of one period has more checks due than the budget.
@@ -326,7 +346,7 @@ spec fn demands_for(requests: [Request], period: Interval, round: Round) -> [Dem
     weight: if heaviest > 0.0 { request.weight / heaviest } else { 0.0 },
     changes: request.rate * (period * round).float_seconds(),
     least: checks_promised(request.max_gap, period, round),
-    most: period.micros() * round,
+    most: checks_allowed(request, period, round),
     round,
   })
 }
