@@ -5,13 +5,15 @@ import random
 const start = Moment.from_seconds(1_800_000_000)
 
 // A source as the exhaustive search sees it. Its changes and its checks are for a whole round.
-data Known { weight: F64, changes: F64, least: Int }
+data Known { weight: F64, changes: F64, least: Int, most: Int? }
 
 fn Known.value(self, checks: Int) -> F64 {
   if checks == 0 { return 0.0 }
   x = @changes / F64(checks)
   @weight * -(-x).expm1() / x
 }
+
+fn Known.may_have(self, checks: Int) -> Bool { @least <= checks <= (@most else checks) }
 
 fn next_pace(checks: Int, round: Int) -> Int {
   if checks == 0 { 1 } else if checks < round { checks * 2 } else { checks + round }
@@ -28,13 +30,20 @@ fn slowest_pace(max_gap: Duration?, round: Int) -> Int {
   checks
 }
 
+// Moves up from the promise's pace, for as long as the checks would be far enough apart.
+fn fastest_pace(min_gap: Duration, least: Int, round: Int) -> Int {
+  var checks = least
+  while 1h * round / next_pace(checks, round) >= min_gap { checks = next_pace(checks, round) }
+  checks
+}
+
 // Tries every pace for every source. It's minus infinity if the promises don't fit.
 fn best_value(sources: [Known], budget: Int, round: Int) -> F64 {
   if budget < 0 { return -F64.infinity() }
   var best = List.filled(budget * round + 1, 0.0)
   for source in sources {
     var next = List.filled(best.size, -F64.infinity()), checks = source.least
-    while checks < best.size {
+    while checks < best.size and source.may_have(checks) {
       value = source.value(checks)
       for spent in checks..best.size {
         next[spent] = max(next[spent], best[spent - checks] + value)
@@ -53,22 +62,26 @@ type Small = Int where 0 <= it <= 6
 type Doublings = Int where 0 <= it <= 5
 type Hours = Int where 1 <= it <= 70
 
-// A source that was checked 24 times, `3.pow(spacing)` minutes apart.
-data Drawn { weight: Small, max_gap: Hours?, spacing: Small, changes: u8 }
+// A source that was checked 24 times, `3.pow(spacing)` minutes apart. Its minimum gap is squared,
+// and so runs from 30 seconds to beyond the longest round.
+data Drawn { weight: Small, max_gap: Hours?, min_gap: Hours?, spacing: Small, changes: u8 }
 
 fn expect_good_paces(drawn: [Drawn], spare: Int, round: Int) {
   var planner = Planner.new(), sources = List<Known>()
   for n, one in drawn {
     weight = F64(one.weight.pow(3))
     max_gap = one.max_gap.map(hours => hours * 45m)
-    planner.add("{n}", weight, max_gap)
+    min_gap = one.min_gap.map(root => root * root * 30s)
+    planner.add("{n}", weight, max_gap, min_gap)
     for i in 0..24 {
       at = start - 1m * 3.pow(one.spacing) * (24 - i)
       planner.observe("{n}", at, i < one.changes % 32)
     }
 
     changes = planner.changes_per("{n}", 1h * round, start)
-    sources.push(Known { weight, changes, least: slowest_pace(max_gap, round) })
+    least = slowest_pace(max_gap, round)
+    most = min_gap.map(gap => fastest_pace(gap, least, round))
+    sources.push(Known { weight, changes, least, most })
   }
 
   budget = sources.sum(source => source.least).ceil_div(round) + spare
@@ -84,7 +97,8 @@ fn expect_good_paces(drawn: [Drawn], spare: Int, round: Int) {
     if source.weight == 0.0 {
       expect checks == source.least
     } else {
-      expect checks >= source.least and next_pace(checks, round) - checks > left
+      faster = next_pace(checks, round)
+      expect source.may_have(checks) and (faster - checks > left or not source.may_have(faster))
     }
 
     value += source.value(checks)
@@ -101,7 +115,18 @@ fn expect_good_paces(drawn: [Drawn], spare: Int, round: Int) {
 
   expect (mean * weights).is_near(value, 1e-9)
   hourly = planner.plan(budget, 1h, start) catch Shortfall(_) { return }
-  expect hourly.freshness is some(without_turns) and mean >= without_turns - 1e-12
+
+  // A promise can make the hourly plan check a source more often than this round may.
+  var forbidden = 0.0
+  for n, source in sources {
+    checks = hourly.shares["{n}"].checks() * round
+    if source.most is some(most) and checks > most {
+      expect source.least > 0 and checks == round
+      forbidden += (source.value(checks) - source.value(most)) / weights
+    }
+  }
+
+  expect hourly.freshness is some(without_turns) and mean >= without_turns - forbidden - 1e-12
 }
 
 test "paces beat a smaller budget's best and a round of 1, and leave no room" (
@@ -109,16 +134,20 @@ test "paces beat a smaller budget's best and a round of 1, and leave no room" (
   spare: Small,
   doublings: Doublings,
 ) {
-  expect_good_paces(drawn.first_items(10), spare, 1 << doublings)
+  few = drawn.first_items(10)
+  expect_good_paces(few, spare, 1 << doublings)
+  expect_good_paces(few.map(one => Drawn { ..one, min_gap: none }), spare, 1 << doublings)
 }
 
 // A round of 1 is seldom the better plan, so this tries many more cases than are generated.
 test "so do the paces of a few sources on a tight budget" {
+  has_min_gaps = each(false, true)
   var rng = random.new(7)
   for _ in 0..1500 {
     drawn = List.filled_by(2 + rng.below(4), _ => Drawn {
       weight: rng.below(7),
       max_gap: if rng.chance(0.2) { Hours(1 + rng.below(70)) } else { none },
+      min_gap: if has_min_gaps and rng.chance(0.5) { Hours(1 + rng.below(40)) } else { none },
       spacing: rng.below(7),
       changes: u8(rng.below(32)),
     })

@@ -99,6 +99,7 @@ type Step =
   | observe(name: Name, after: Doublings, changes: [Bool; 3])
   | set_weight(Name, Small)
   | set_max_gap(Name, Doublings?)
+  | set_min_gap(Name, Doublings?)
   | add_or_remove(Name)
 
 data Drawn { unit: Unit, starting_interval: Doublings, half_life: Doublings, wait: Doublings }
@@ -131,6 +132,9 @@ test "estimates agree with a plain version after any calls" (drawn: Drawn, steps
       }
       :set_max_gap(name, gap) => if histories.has(name.name) {
         planner.set_max_gap(name.name, gap.map(times => unit.doubled(times)))
+      }
+      :set_min_gap(name, gap) => if histories.has(name.name) {
+        planner.set_min_gap(name.name, gap.map(times => unit.doubled(times)))
       }
       :add_or_remove(name) => if histories.swap_remove(name.name) is none {
         planner.add(name.name)

@@ -129,10 +129,30 @@ data Change {
   period: (Few, Tiny),
 }
 
+// Only a promise brings checks closer than the minimum gap, and then it gets just what it costs.
+fn expect_far_enough_apart(plan: Plan, id: Str, min_gap: Duration, promised: Int) {
+  offsets = offsets_of(plan, id)
+  for i, offset in offsets {
+    next = offsets.get(i + 1) else (offsets[0] + plan.round_length)
+    expect next - offset >= min_gap or offsets.size == promised
+  }
+}
+
 test "budgets and promises are kept as rounds change" (gaps: [Gap?; 8], changes: List<Change>) {
+  follow_rounds(gaps, changes.map(change => (change, [none; 8])))
+}
+
+test "so are minimum gaps, which may be different in each round" (
+  gaps: [Gap?; 8],
+  changes: List<(Change, [Micros?; 8])>,
+) {
+  follow_rounds(gaps, changes)
+}
+
+fn follow_rounds(gaps: [Gap?; 8], changes: [(Change, [Micros?; 8])]) {
   var planner = Planner.new(starting_interval: 30us, half_life: 500us)
   var latest = Map<Text, Moment>(), had_turns = Set<Text>(), now = start, period = 3us
-  for change in changes.first_items(12) {
+  for (change, min_gaps) in changes.first_items(12) {
     round = 1 << change.doublings
     is_new_period = change.period.0 == 0 and change.period.1 * 1us != period
     if is_new_period { period = change.period.1 * 1us }
@@ -151,6 +171,7 @@ test "budgets and promises are kept as rounds change" (gaps: [Gap?; 8], changes:
       }
 
       planner.set_weight(id, F64(change.weights[n].pow(4)))
+      planner.set_min_gap(id, min_gaps[n].map(gap => gap * 1us))
       if micros is some(gap) { cost += cost_in_round(gap * 1us, period, round) }
     }
 
@@ -166,6 +187,11 @@ test "budgets and promises are kept as rounds change" (gaps: [Gap?; 8], changes:
       expect plan.checks().is_empty()
     } else {
       expect_no_crowded_stretch(plan, needed + change.spare)
+    }
+
+    for n, micros in min_gaps {
+      promised = gaps[n].map(gap => cost_in_round(gap * 1us, period, round)) else 0
+      if micros is some(gap) { expect_far_enough_apart(plan, "{n}", gap * 1us, promised) }
     }
 
     for id, share in plan.shares {

@@ -100,6 +100,21 @@ test "a bad minimum gap is refused, and changes nothing" {
   expect planner.set_min_gap("c", 20m) fails Problem.unknown_source("c")
 }
 
+test "no weight, estimate or budget brings checks closer than the minimum gap" {
+  var planner = Planner.new(starting_interval: each(1us, 24h))
+  planner.add("a", each(1.0, F64.max_value()), min_gap: 7m)
+  planner.add("b")
+  round = each(1, 65_536)
+  expect planner.plan(Int.max_value(), 1h, start, round).shares["a"].checks() == 8 * round
+}
+
+test "a minimum gap may be as short as a microsecond, or as long as the longest round" {
+  longest = (1 << 60) * 1us
+  round = each(1, 65_536)
+  expect counts(only(1us).plan(Int.max_value(), longest / round, start, round)) == [1 << 60]
+  expect counts(only(longest).plan(Int.max_value(), longest / round, start, round)) == [1]
+}
+
 test "a source with both gaps gets a pace between them" {
   planner = only(15m, max_gap: 30m)
   expect counts(planner.plan(2, 1h, start)) == [2]
