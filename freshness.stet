@@ -220,6 +220,14 @@ pub fn Planner.plan(self, budget: Int, period: Duration, now: Moment, round: Int
     every id, source in @sources { result.provides_for(id, source.max_gap) }
   }
 
+  // A source is checked more often than its minimum gap allows only if its promise costs that much.
+  claim if succeeds {
+    every id, source in @sources {
+      result.spares(id, source.min_gap)
+        or result.shares[id].checks() == plans.checks_promised(source.max_gap, period, round)
+    }
+  }
+
   // It's made for the caller's weights and the estimates at `now`, and has no other sources.
   spec wanted = @requests_at(now)
   claim if succeeds and round == 1 { plans.is_shared_by_gain(result, wanted, budget) }

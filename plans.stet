@@ -67,12 +67,15 @@ pub fn Plan.checks(self) -> List<Check> {
       and any index in 0..share.checks() { check.offset.micros() == share.rhythm.offset(index) }
   }
 
+  claim result.all_distinct(check => check)
   claim every time in 0..=@round_length.micros() {
     listed_before(result, time) == @due_before(time)
   }
 
   var checks = List<Check>()
   for id, share in @shares {
+    invariant checks.all_distinct(check => check)
+    invariant every check in checks { not _rest.has(check.id) }
     invariant every time in 0..=@round_length.micros() {
       listed_before(checks, time)
           + _rest.entry_list().sum(later => later.value.rhythm.due_before(time))
@@ -90,16 +93,24 @@ pub fn Plan.checks(self) -> List<Check> {
 
     spec earlier = checks
     for index in 0..share.rhythm.checks {
+      invariant checks.all_distinct(check => check)
+      invariant every check in checks {
+        check.id != id or (index > 0 and check.offset.micros() <= share.rhythm.offset(index - 1))
+      }
+
       invariant every time in 0..=@round_length.micros() {
         listed_before(checks, time)
           == listed_before(earlier, time) + min(index, share.rhythm.due_before(time))
       }
 
+      prove index == 0 or share.rhythm.offset(index - 1) < share.rhythm.offset(index)
       checks.push(Check { id, offset: share.rhythm.offset(index) * 1us })
     }
   }
 
+  spec unsorted = checks
   checks.sort_by_int(check => check.offset.micros())
+  proof permutation_distinct(unsorted, checks, check => check)
   checks
 }
 
@@ -130,6 +141,13 @@ pub fn make(requests: [Request], budget: Int, period: Interval, round: Round) ->
     every request in requests { result.provides_for(request.id, request.max_gap) }
   }
 
+  claim if succeeds {
+    every request in requests {
+      result.spares(request.id, request.min_gap)
+        or result.shares[request.id].checks() == checks_promised(request.max_gap, period, round)
+    }
+  }
+
   claim if succeeds and round == 1 { is_shared_by_gain(result, requests, budget) }
   claim if succeeds { has_full_paces(result, requests, budget, round) }
   claim if succeeds { reports_on(result, requests) }
@@ -141,6 +159,8 @@ pub fn make(requests: [Request], budget: Int, period: Interval, round: Round) ->
   prove every i, request in requests {
     demands[i].least == checks_promised(request.max_gap, period, round)
   }
+
+  prove every i, request in requests { demands[i].most == checks_allowed(request, period, round) }
 
   prove demands.sum(demand => demand.least) == cost
   prove pacing.are_for(round, demands)
@@ -226,6 +246,11 @@ fn demand_of(request: Request, period: Interval, round: Round, heaviest: F64) ->
     paces.keeps(result.least, gap.micros(), period.micros(), round)
   }
 
+  claim result.most <= period.micros() * round
+  claim if request.min_gap is some(gap) {
+    result.most * gap.micros() <= period.micros() * round or result.most == result.least
+  }
+
   if request.max_gap is some(gap) {
     proof turns_are_far_apart(gap.micros(), period.micros(), round)
   }
@@ -300,6 +325,8 @@ proof fn turns_are_far_apart(max_gap: Span, period: Span, round: Round) {
 // The most checks that a source may have in a round: the fastest pace that its minimum gap allows,
 // or what its promise costs if that's more.
 spec fn checks_allowed(request: Request, period: Interval, round: Round) -> Int {
+  opaque
+
   require period.micros() * round <= 1 << 60
 
   length = period.micros() * round
@@ -334,6 +361,13 @@ pub spec fn Plan.provides_for(self, id: Str, max_gap: Interval?) -> Bool {
   share = @shares.get(id) else return false
   gap = max_gap else return true
   share.rhythm.is_safe_for(gap.micros(), @period.micros())
+}
+
+// The source is in the plan, and has few enough checks for its minimum gap if it has one.
+pub spec fn Plan.spares(self, id: Str, min_gap: Interval?) -> Bool {
+  share = @shares.get(id) else return false
+  gap = min_gap else return true
+  share.checks() * gap.micros() <= @round_length.micros()
 }
 
 // What the search should be asked for. A source's weight is relative to the
@@ -461,6 +495,34 @@ pub proof fn no_source_waits_too_long(plan: Plan, next: Plan, id: Str, max_gap: 
     } else {
       spacing.gaps_are_kept(rhythm, next_rhythm, gap, index)
     }
+  }
+}
+
+// Any two of a source's listed checks are at least its minimum gap apart, whether they're in the
+// same round or the second is in the next round of the same plan.
+pub proof fn no_source_is_checked_too_soon(plan: Plan, id: Str, min_gap: Interval) {
+  require plan.spares(id, min_gap)
+
+  spec checks = plan.checks()
+  spec gap = min_gap.micros()
+
+  claim every i, first in checks {
+    every j, second in checks {
+      if first.id == id and second.id == id {
+        (j <= i or second.offset.micros() - first.offset.micros() >= gap)
+          and plan.round_length.micros() + second.offset.micros() - first.offset.micros() >= gap
+      }
+    }
+  }
+
+  spec rhythm = plan.shares[id].rhythm
+  prove every a in 0..rhythm.checks {
+    every b in 0..rhythm.checks {
+      (b <= a or rhythm.offset(b) - rhythm.offset(a) >= gap)
+        and rhythm.period + rhythm.offset(b) - rhythm.offset(a) >= gap
+    }
+  } by {
+    spacing.checks_stay_apart(rhythm, gap, a, b)
   }
 }
 

@@ -66,6 +66,16 @@ pub proof fn gaps_are_even(rhythm: Rhythm, index: Int) {
   claim (gap - 1) * rhythm.checks < rhythm.period < (gap + 1) * rhythm.checks
 }
 
+// Few enough checks are all at least `min_gap` apart, within a round and from one to the next.
+pub proof fn checks_stay_apart(rhythm: Rhythm, min_gap: Span, first: Int, second: Int) {
+  require rhythm.checks * min_gap <= rhythm.period
+  require 0 <= first < rhythm.checks and 0 <= second < rhythm.checks
+
+  spec apart = rhythm.offset(second) - rhythm.offset(first)
+  claim if first < second { apart >= min_gap }
+  claim rhythm.period + apart >= min_gap
+}
+
 pub spec fn Rhythm.has_enough_for(self, max_gap: Span) -> Bool { @period <= @checks * max_gap }
 
 // Enough checks keep every gap, including the one into another rhythm of the same source.
