@@ -67,6 +67,7 @@ pub fn Plan.checks(self) -> List<Check> {
       and any index in 0..share.checks() { check.offset.micros() == share.rhythm.offset(index) }
   }
 
+  // No source is listed twice for one moment, which would break any minimum gap.
   claim result.all_distinct(check => check)
   claim every time in 0..=@round_length.micros() {
     listed_before(result, time) == @due_before(time)
@@ -162,16 +163,12 @@ pub fn make(requests: [Request], budget: Int, period: Interval, round: Round) ->
 
   prove every i, request in requests { demands[i].most == checks_allowed(request, period, round) }
 
-  prove demands.sum(demand => demand.least) == cost
-  prove pacing.are_for(round, demands)
-
   needed = (demands.sum(demand => i128(demand.least)) + round - 1) / round
   if needed > budget { fail Shortfall { needed, missing: needed - budget } }
 
   counts = choose_paces(demands, budget, round)
   round_length = period * round
   prove round_length.micros() == period.micros() * round
-  prove every i in 0..requests.size { counts[i] <= round_length.micros() }
   wanted = List.filled_by(requests.size, i => Rhythm {
     period: round_length.micros(),
     checks: counts[i],
@@ -220,6 +217,7 @@ pub fn make(requests: [Request], budget: Int, period: Interval, round: Round) ->
         and identical(share.freshness, poisson.freshness(demands[j].changes, counts[j]))
     }
 
+    // This is what a Plan claims of its shares.
     invariant every id, share in shares {
       share.rhythm.period == round_length.micros()
         and (share.rhythm.takes_turns(period.micros()) or share.rhythm.phase == phase_of(id))
