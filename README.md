@@ -1,5 +1,5 @@
 # freshness
-A Stet package that decides how often to check each of your sources, when there are too many to keep checking. It learns how often each one changes, and divides a fixed budget of checks among them for the best weighted freshness. You can promise a source a maximum gap between checks, and if the budget can't keep your promises, you're told by how much.
+A Stet package that decides how often to check each of your sources, when there are too many to keep checking. It learns how often each one changes, and divides a fixed budget of checks among them for the best weighted freshness. You can promise a source a maximum gap between checks, and if the budget can't keep your promises, you're told by how much. You can also give it a minimum gap, so that it isn't checked too often.
 
 Add it to your program with `stet add PATH/TO/THIS/FOLDER polling/freshness`.
 
@@ -51,8 +51,8 @@ demo/main.stet is a farm gateway that rations its radio calls over three simulat
 | Call | What it does |
 |-|-|
 | `Planner.new(starting_interval, half_life)` | Makes a planner. The defaults are 24 hours and 14 days. |
-| `add(id, weight, max_gap)` | Adds a source. By default it has a weight of 1 and no promise. |
-| `set_weight(id, weight)`, `set_max_gap(id, max_gap)` | Change a source, and keep what was learned of it. |
+| `add(id, weight, max_gap, min_gap)` | Adds a source. By default it has a weight of 1, no promise and no minimum gap. |
+| `set_weight(id, weight)`, `set_max_gap(id, max_gap)`, `set_min_gap(id, min_gap)` | Change a source, and keep what was learned of it. A gap of `none` withdraws it. |
 | `has(id)`, `remove(id)` | Look for a source, or forget it. |
 | `observe(id, at, has_changed)` | Records a check. Report each source's checks in order, and leave out any that failed. |
 | `changes_per(id, span, now)` | Estimates how many times the source changes in that span. |
@@ -71,12 +71,19 @@ Bad input fails with a `Problem`. The package reads no clock and saves nothing. 
 - **A source's pace** is no checks, a whole number in every period, or a turn every 2, 4, 8... periods, up to the round. While a plan repeats, no stretch of time one period long holds more checks than the budget, wherever it starts. One that straddles a change of plan can hold more.
 - **A promise costs its slowest allowed pace.** A promised source takes turns only if they're at most half its maximum gap apart, since the next plan may move its turn. A turn every 8 periods costs an eighth of a check. The costs are added exactly, and rounded up once.
 - **A new plan takes over at the end of a round.** A promise that both plans make holds across the change, whatever happened to the budget, the round, the weights, the estimates or the other sources. It holds if the period changes too, **unless either plan has that source taking turns**. It doesn't if you switch in the middle of a round, as a program does if it restarts and begins a new round at once.
-- **Paces come in steps,** so a round above 1 may fall slightly short of the best choice. Up to rounding, it's at least as fresh as the best with one check fewer per period, and as the plan with a round of 1. It leaves no room for a source with weight to move up to its next pace.
+- **Paces come in steps,** so a round above 1 may fall slightly short of the best choice. Up to rounding, it's at least as fresh as the best with one check fewer per period, and as the plan with a round of 1. It leaves no room for a source with weight to move up to its next pace. All of that counts only the paces that each source may have.
+
+## Minimum gaps
+If a publisher asks not to be polled more than every 15 minutes, write `planner.add("news", min_gap: 15m)`. The source then gets only paces whose checks are at least that far apart. The checks that this saves go to the other sources, and any that no source can use are left unspent.
+
+- **A minimum gap is about one plan as it repeats.** When a new plan takes over, a source's first check in it may come sooner. It's also about the planned times, so a check that runs late can be closer to the next.
+- **A minimum gap longer than the round leaves a source unchecked,** with a freshness of 0, unless it has a promise. For a gap of 3 hours and a period of one hour, choose a round of at least 4.
+- **If no pace keeps both a promise and a minimum gap, the promise wins.** The source gets just what its promise costs, so its checks are closer than the minimum gap, and the call isn't refused. That can happen even where the minimum is the shorter: no pace in an hour has gaps of 25 to 28 minutes. To find out, test whether `min_gap * plan.shares[id].checks() > plan.round_length`.
 
 ## Choosing a round
 A round is a power of two from 1 to 65,536, and must fit in a Duration. Set the budget and the period by your cap, and then **choose a round that's long enough for its checks to go around**, so that `budget * round` is at least the number of sources, and better a few times that. For 100 sources that change daily, 10 checks an hour give a freshness of about 0.1 with a round of 1, since they only cover 10 sources. With a round of 16 they give 0.8. Long promises get cheaper too: 100 weekly ones need 100 checks an hour with a round of 1, 7 with a round of 16, and 2 with a round of 128.
 
-A longer round reaches more sources, but new sources and estimates wait longer for the next plan. So do new weights and promises.
+A longer round reaches more sources, but new sources and estimates wait longer for the next plan. So do new weights, promises and minimum gaps.
 
 Checks can't reveal a rate far above their own. If every check finds a change, the estimate only reaches a few changes per check, so it's too low for a very fast source, and that source's expected freshness is too high. A promise is about the planned times, so leave room in `max_gap` for checks that run late.
 
@@ -85,13 +92,14 @@ Planning 10 million checks for a million sources takes 3 to 5 seconds, and listi
 ## What's proved
 - A plan lists its checks in order. While it repeats, no stretch of one period holds more of them than the budget, wherever it starts and however long the round is.
 - A promised source is first checked within its maximum gap, and never waits longer than that for its next check. That holds when the plan repeats, and when any other plan with that promise takes over at a round's end, provided that it has the same period or neither plan has that source taking turns.
+- While a plan repeats, any two of a source's listed checks are at least its minimum gap apart, whatever the weights, the estimates and the budget. The one exception is a source whose promise costs more checks than that allows, and it gets exactly that cost.
 - With a valid budget, period and round, planning is refused exactly when the promises cost more than the budget. Each costs its slowest allowed pace, and the total is rounded up once. The need that's reported is the smallest budget that's accepted.
 - While a plan repeats, each of a source's gaps is within a microsecond of an equal share of the round.
-- Each source has one of the allowed paces. With a round above 1, no source with weight has room in the budget to move up to a faster one, with at most one check a microsecond for each source. A weight counts here unless its ratio to the heaviest rounds to 0.
+- Each source has one of the allowed paces. With a round above 1, no source with weight has room in the budget to move up to a faster one that its minimum gap allows, with at most one check a microsecond for each source. A weight counts here unless its ratio to the heaviest rounds to 0.
 - A plan has all of your sources and no others. It has the period and the round that you gave. Each share's `freshness` is the formula's value for that source's checks, and the estimate that `changes_per` gives at `now`.
-- With a round of 1, no other whole numbers of checks that fit the budget and keep the promises gain more freshness in total, by your weights and those estimates, up to rounding, with at most one check a microsecond for each source. This assumes that a source's later checks gain no more than its earlier ones. If rounding lets one gain up to `r` more, the plan is within `2 * budget * r` of the best. What a check gains is taken from the code (proofs/most_gain.stet).
+- With a round of 1, no other whole numbers of checks that fit the budget, and keep the promises and the minimum gaps that those don't override, gain more freshness in total, by your weights and those estimates, up to rounding, with at most one check a microsecond for each source. This assumes that a source's later checks gain no more than its earlier ones. If rounding lets one gain up to `r` more, the plan is within `2 * budget * r` of the best. What a check gains is taken from the code (proofs/most_gain.stet).
 - A planner keeps the starting interval and the half-life that you gave it, and passes them to every estimate. A source's first observation only records its time, and each later one adds the whole gap since the last to that source's evidence. The arithmetic on that evidence is only tested.
-- A call changes only what it names. `set_weight` and `set_max_gap` keep the rest of the source, including its evidence and the time of its last check. `observe` keeps its weight and its promise. No call on one source changes another, or the settings, and a source that's added starts with nothing observed.
+- A call changes only what it names. `set_weight`, `set_max_gap` and `set_min_gap` keep the rest of the source, including its evidence and the time of its last check. `observe` keeps its weight, its promise and its minimum gap. No call on one source changes another, or the settings, and a source that's added starts with nothing observed.
 - Calls are rejected only for the bad input that `Problem` lists, or for a shortfall, and a rejected call changes nothing.
 - No index goes out of range and no integer overflows.
 
@@ -100,7 +108,7 @@ The proofs assume that memory doesn't run out, and that the search for an estima
 ## What's only tested
 - The formulas for freshness and for what a check gains, against simulated sources and high-precision values. Tests also find that gains are positive and diminish, with an `r` of at most 1e-15 where the heaviest weight is 1.
 - That the most gain means the freshest plan, which rests on those formulas and on weighting them. Small plans are compared with an exhaustive search, for periods from milliseconds to years. In large ones, moving checks between two sources mustn't help.
-- That a round above 1 is at least as fresh as the best paces with one check fewer per period, and as a round of 1, and that a source with no weight gets only what its promise costs. Small plans are compared with an exhaustive search. In a simulation of 300 feeds, hourly plans with a round of 16 or 32 come within 0.01 of the freshness of daily ones.
+- That a round above 1 is at least as fresh as the best paces with one check fewer per period, and as a round of 1, and that a source with no weight gets only what its promise costs. Small plans are compared with an exhaustive search, with and without minimum gaps. Where a promise overrides a minimum gap in a round of 1, that source is counted at the fastest pace that it may have in the longer round. In a simulation of 300 feeds, hourly plans with a round of 16 or 32 come within 0.01 of the freshness of daily ones.
 - The weighted mean in `plan.freshness`.
 - The estimates and their fading, against simulated sources and a plain version that keeps every observation, with varied settings and edits. That an estimated rate is never zero or infinite is tested on gaps and settings from a microsecond to the longest Duration.
 - The default settings, which `Problem` a rejected call gives, and its message.
