@@ -90,20 +90,24 @@ Checks can't reveal a rate far above their own. If every check finds a change, t
 Planning 10 million checks for a million sources takes 3 to 5 seconds, and listing them 1 more, in under 1 GB (bench/main.stet). With a round of 128 and 12.8 million checks, planning takes 5 to 7 seconds (bench/rounds.stet). The list has an item for each check, while the plan has one for each source.
 
 ## What's proved
+These rules are about the planned times. A source never gets more than one check a microsecond.
+
 - A plan lists its checks in order. While it repeats, no stretch of one period holds more of them than the budget, wherever it starts and however long the round is.
-- A promised source is first checked within its maximum gap, and never waits longer than that for its next check. That holds when the plan repeats, and when any other plan with that promise takes over at a round's end, provided that it has the same period or neither plan has that source taking turns.
-- While a plan repeats, any two of a source's listed checks are at least its minimum gap apart, whatever the weights, the estimates and the budget. The one exception is a source whose promise costs more checks than that allows, and it gets exactly that cost.
+- A promised source is first checked within its maximum gap of the plan's start, and never waits longer than that for its next check. That holds when the plan repeats, and when any other plan with that promise takes over at a round's end, provided that it has the same period or neither plan has that source taking turns.
+- While a plan repeats, a source's checks are at least its minimum gap apart, whatever the weights, the estimates and the budget. That doesn't hold across a change of plan. **Nor does it hold if the source's promise costs more checks than its minimum gap allows.** The source then gets exactly that cost. Every promise costs at least one check in each round, so any promise overrides a minimum gap that's longer than the round.
 - With a valid budget, period and round, planning is refused exactly when the promises cost more than the budget. Each costs its slowest allowed pace, and the total is rounded up once. The need that's reported is the smallest budget that's accepted.
-- While a plan repeats, each of a source's gaps is within a microsecond of an equal share of the round.
-- Each source has one of the allowed paces. With a round above 1, no source with weight has room in the budget to move up to a faster one that its minimum gap allows, with at most one check a microsecond for each source. A weight counts here unless its ratio to the heaviest rounds to 0.
-- A plan has all of your sources and no others. It has the period and the round that you gave. Each share's `freshness` is the formula's value for that source's checks, and the estimate that `changes_per` gives at `now`.
-- With a round of 1, no other whole numbers of checks that fit the budget, and keep the promises and the minimum gaps that those don't override, gain more freshness in total, by your weights and those estimates, up to rounding, with at most one check a microsecond for each source. This assumes that a source's later checks gain no more than its earlier ones. If rounding lets one gain up to `r` more, the plan is within `2 * budget * r` of the best. What a check gains is taken from the code (proofs/most_gain.stet).
-- A planner keeps the starting interval and the half-life that you gave it, and passes them to every estimate. A source's first observation only records its time, and each later one adds the whole gap since the last to that source's evidence. The arithmetic on that evidence is only tested.
-- A call changes only what it names. `set_weight`, `set_max_gap` and `set_min_gap` keep the rest of the source, including its evidence and the time of its last check. `observe` keeps its weight, its promise and its minimum gap. No call on one source changes another, or the settings, and a source that's added starts with nothing observed.
+- While a plan repeats, a source's checks are evenly spaced, to within a microsecond.
+- Each source gets no checks, a whole number in every period, or a turn every 2, 4, 8... periods. With a round above 1, the unspent checks are too few to move any source with weight to a faster pace that its minimum gap allows. A weight counts here unless its ratio to the heaviest rounds to 0.
+- A plan has all of your sources and no others. It has the period and the round that you gave. Each share's `freshness` is worked out from that source's own checks and its estimate at `now`, which is the one that `changes_per` gives.
+- With a round of 1, the plan's checks have the highest total gain, up to rounding, of any choice that keeps to the budget and to the rules on gaps above. A check's gain is the code's own figure for the weighted freshness that it adds. The proof assumes that a source's later checks gain no more than its earlier ones. If rounding lets one gain up to `r` more, the total is within `2 * budget * r` of the highest (proofs/most_gain.stet).
+- A planner keeps the starting interval and the half-life that you gave it, and passes them to every estimate. A source's first observation only records its time. Each later one passes the whole gap since the last, and whether anything changed, to that source's estimate.
+- A call changes only what it names. `set_weight`, `set_max_gap` and `set_min_gap` keep the rest of the source, including all that was observed. `observe` keeps its weight, its promise and its minimum gap. No call on one source changes another, or the settings, and a source that's added starts with nothing observed.
 - Calls are rejected only for the bad input that `Problem` lists, or for a shortfall, and a rejected call changes nothing.
 - No index goes out of range and no integer overflows.
 
-The proofs assume that memory doesn't run out, and that the search for an estimate settles within 200 steps. That's checked on every call, which panics if it doesn't.
+The formulas for estimates, freshness and gains aren't proved, and nor is the way that a gain uses your weight. So it's only tested that the estimates are good, and that the highest gain makes the freshest plan.
+
+The proofs assume that memory doesn't run out, and that the search for an estimate settles within 200 steps. The steps are counted on every call, which panics if it needs more.
 
 ## What's only tested
 - The formulas for freshness and for what a check gains, against simulated sources and high-precision values. Tests also find that gains are positive and diminish, with an `r` of at most 1e-15 where the heaviest weight is 1.
