@@ -1,15 +1,10 @@
 #!/bin/sh
-# Releases a caller in a project of its own, which adds this package as README.md says.
+# Releases a caller in a project of its own, which adds this package as README.md says. That proves
+# the package's claims afresh, without proofs/found/, so it can fail where our own proofs pass.
 set -e
-package=$PWD
-outside=$(mktemp -d)
-trap 'rm -rf "$outside"' EXIT
-cd "$outside"
-stet new app tool empty
-cd app
-stet add "$package" polling/freshness
+. test/helpers/outside.sh
 
-cat > src/main.stet <<'END'
+release_outside <<'END'
 import polling/freshness { Planner }
 
 fn main() {
@@ -19,6 +14,4 @@ fn main() {
 }
 END
 
-stet check --fix
-stet release -o out/app
-test "$(out/app)" = 10
+test "$("$released")" = 10

@@ -1,0 +1,41 @@
+#!/bin/sh
+# Releases each kind of caller in a project of its own. Which of the package's claims a release has
+# to prove depends on what the caller uses. Run this from the project's top after changing a proof.
+set -e
+. test/helpers/outside.sh
+
+sed -n '/^```stet$/,/^```$/p' README.md | grep -v '^```' | release_outside
+
+for program in demo/main.stet bench/*.stet; do
+  sed 's|^import freshness|import polling/freshness|' "$program" | release_outside
+done
+
+# This one makes every call, and has a claim of its own that rests on the package's.
+release_outside <<'END'
+must only panic explicitly
+
+import polling/freshness { Planner }
+
+fn hourly_checks(planner: Planner, budget: Int, round: Int) -> Int {
+  claim if succeeds { result <= budget * round }
+
+  planner.plan(budget, 1h, Moment.epoch(), round).checks().size
+}
+
+fn main() {
+  var planner = Planner.new(10m, 24h)
+  for id in ["news", "blog"] { planner.add(id) }
+  if planner.has("blog") { planner.remove("blog") }
+  planner.set_max_gap("news", 1h)
+  planner.set_min_gap("news", 15m)
+  planner.observe("news", Moment.epoch(), true)
+  planner.set_weight("news", planner.changes_per("news", 1h, Moment.epoch()))
+  Console.print("{hourly_checks(planner, 10, 8)}")
+}
+END
+
+test "$("$released")" = 32
+
+# A caller may ask for all of the package's claims, too.
+cd "$outside/app"
+stet prove deps
