@@ -373,6 +373,9 @@ pub spec fn Plan.spares(self, id: Str, min_gap: Interval?) -> Bool {
 spec fn demands_for(requests: [Request], period: Interval, round: Round) -> [Demand] {
   require period.micros() * round <= 1 << 60
 
+  // `max` is ordinary code, which can't take a list as long as a proof's may be.
+  require requests.size <= Size.max_items()
+
   heaviest = requests.map(request => request.weight).max() else 0.0
   requests.map(request => Demand {
     weight: if heaviest > 0.0 { request.weight / heaviest } else { 0.0 },
@@ -390,6 +393,8 @@ spec fn counts_for(requests: [Request], plan: Plan) -> [Count] {
 // The plan's checks go where they gain the most weighted freshness.
 pub spec fn is_shared_by_gain(plan: Plan, requests: [Request], budget: Int) -> Bool {
   period = Interval.of(plan.period) else return false
+  if requests.size > Size.max_items() { return false }
+
   allocation.stops_at_one_price(
     demands_for(requests, period, 1),
     counts_for(requests, plan),
@@ -402,7 +407,7 @@ pub spec fn is_shared_by_gain(plan: Plan, requests: [Request], budget: Int) -> B
 pub spec fn has_full_paces(plan: Plan, requests: [Request], budget: Int, periods: Int) -> Bool {
   period = Interval.of(plan.period) else return false
   round = Round.of(periods) else return false
-  if period.micros() * round > 1 << 60 { return false }
+  if period.micros() * round > 1 << 60 or requests.size > Size.max_items() { return false }
 
   demands = demands_for(requests, period, round)
   counts = counts_for(requests, plan)
