@@ -14,6 +14,8 @@
 8. Changing or removing one source leaves the others alone, and a new weight or promise loses nothing that was observed. Setting or withdrawing a minimum gap loses nothing either, and changes nothing else that I've told the planner.
 9. Estimates and plans go by the starting interval, the half-life, the period and the round that I gave.
 10. No weight, estimate or budget, however large, brings a source's checks closer together than its minimum gap while a plan repeats. Only its own promise can, if no pace keeps both, and then it gets just what the promise costs.
+11. A program in a project of its own that adds the package and makes a plan can be released.
+12. Sources that are alike, with exactly the same weight, estimate, promise and minimum gap, never get paces more than one step apart. The faster pace goes to the earlier sources.
 
 ## Other rules
 - A round is a power of two from 1 to 65,536 periods, and 1 by default. Any other, or one that's too long to be a Duration, is bad input.

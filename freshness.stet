@@ -232,6 +232,7 @@ pub fn Planner.plan(self, budget: Int, period: Duration, now: Moment, round: Int
   spec wanted = @requests_at(now)
   claim if succeeds and round == 1 { plans.is_shared_by_gain(result, wanted, budget) }
   claim if succeeds { plans.has_full_paces(result, wanted, budget, round) }
+  claim if succeeds { plans.is_even_handed(result, wanted, round) }
   claim if succeeds { plans.reports_on(result, wanted) }
 
   if budget < 0 { fail Problem.bad_budget }

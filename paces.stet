@@ -79,6 +79,11 @@ pub spec fn is_pace(checks: Count, round: Round) -> Bool {
   checks % round == 0 or (checks < round and checks.is_power_of_two())
 }
 
+// The second pace is the same as the first, or the next one up.
+pub spec fn are_close(slower: Count, faster: Count, round: Round) -> Bool {
+  slower <= faster and every pace: Count { not (is_pace(pace, round) and slower < pace < faster) }
+}
+
 // A promise allows this many checks in a round. Fewer than one a period have to be twice as close.
 pub spec fn keeps(checks: Count, max_gap: Span, period: Span, round: Round) -> Bool {
   period * round * (if checks < round { 2 } else { 1 }) <= checks * max_gap

@@ -151,6 +151,7 @@ pub fn make(requests: [Request], budget: Int, period: Interval, round: Round) ->
 
   claim if succeeds and round == 1 { is_shared_by_gain(result, requests, budget) }
   claim if succeeds { has_full_paces(result, requests, budget, round) }
+  claim if succeeds { is_even_handed(result, requests, round) }
   claim if succeeds { reports_on(result, requests) }
 
   // Only the weights' ratios matter, and scaling them keeps sums and products in a float's range.
@@ -413,6 +414,24 @@ pub spec fn has_full_paces(plan: Plan, requests: [Request], budget: Int, periods
   counts = counts_for(requests, plan)
   pacing.are_allowed(demands, counts, budget * round)
     and (round == 1 or pacing.leave_no_room(demands, counts, budget * round))
+}
+
+// Of two sources that are alike, the earlier is no slower, and no pace lies between theirs.
+pub spec fn is_even_handed(plan: Plan, requests: [Request], periods: Int) -> Bool {
+  round = Round.of(periods) else return false
+  counts = counts_for(requests, plan)
+  every j in 0..requests.size {
+    every i in 0..j {
+      if are_alike(requests[i], requests[j]) { paces.are_close(counts[j], counts[i], round) }
+    }
+  }
+}
+
+spec fn are_alike(a: Request, b: Request) -> Bool {
+  identical(a.weight, b.weight)
+    and identical(a.rate, b.rate)
+    and a.max_gap == b.max_gap
+    and a.min_gap == b.min_gap
 }
 
 // The plan has just these sources, each with the freshness that its own rate and checks give it.

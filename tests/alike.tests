@@ -1,5 +1,6 @@
 // How sources that are alike are treated, through the package's public names alone.
-import freshness { Plan, Planner }
+import freshness { Plan, Planner, Shortfall }
+import random
 
 const day = 24h
 const start = Moment.from_seconds(1_800_000_000)
@@ -30,4 +31,55 @@ test "fast sources all take turns, though whole checks for a few would be as fre
 test "so do daily sources in a very long round" {
   plan = alike(2000, day).plan(1, 1h, start, round: 4096)
   expect counts(plan) == List.filled(48, 4) + List.filled(1952, 2)
+}
+
+fn next_pace(checks: Int, round: Int) -> Int {
+  if checks == 0 { 1 } else if checks < round { checks * 2 } else { checks + round }
+}
+
+// What the sources of one kind are all given. Each is seen to change this many times in a row.
+data Kind { weight: F64, max_gap: Duration?, min_gap: Duration?, changes: Int }
+
+// The lightest weights leave a gain only a few bits, or none.
+const weights = [1.0, 1.0, 1.0, 0.3, 40.0, 0.0, 1e-315, 1e-322]
+
+fn draw_kind(edit rng: random.Rng) -> Kind {
+  Kind {
+    weight: weights[rng.below(weights.size)],
+    max_gap: if rng.chance(0.3) { 20m * (1 << rng.below(10)) } else { none },
+    min_gap: if rng.chance(0.3) { 1m * (1 << rng.below(10)) } else { none },
+    changes: if rng.chance(0.3) { rng.below(5) } else { 0 },
+  }
+}
+
+// Gains tie, or come out of order by rounding, if a source changes 30 times or more between checks,
+// or if it has billions of checks.
+test "alike sources get the same pace or neighboring ones, with the earlier ones faster" {
+  var rng = random.new(each(0..4))
+  for _ in 0..1000 {
+    kinds = List.filled_by(1 + rng.below(4), _ => draw_kind(edit rng))
+    chosen = List.filled_by(2 + rng.below(20), _ => rng.below(kinds.size))
+    var planner = Planner.new(10ms * (16 + rng.below(16)) * (1 << rng.below(20)))
+    for n, which in chosen {
+      kind = kinds[which]
+      planner.add("{n}", kind.weight, kind.max_gap, kind.min_gap)
+      for ago in reverse 0..=kind.changes { planner.observe("{n}", start - 1m * ago, true) }
+    }
+
+    round = 1 << rng.below(if rng.chance(0.8) { 6 } else { 17 })
+    spare = rng.below(1 << rng.below(if rng.chance(0.8) { 8 } else { 36 }))
+    checks = counts(planner.plan(checks_needed(planner, round) + spare, 1h, start, round))
+    for j in 0..chosen.size {
+      for i in 0..j {
+        if chosen[i] == chosen[j] {
+          expect checks[i] == checks[j] or checks[i] == next_pace(checks[j], round)
+        }
+      }
+    }
+  }
+}
+
+fn checks_needed(planner: Planner, round: Int) -> Int {
+  _ = planner.plan(0, 1h, start, round) catch Shortfall(shortfall) { return Int(shortfall.needed) }
+  0
 }

@@ -66,8 +66,8 @@ type Hours = Int where 1 <= it <= 70
 // and so runs from 30 seconds to beyond the longest round.
 data Drawn { weight: Small, max_gap: Hours?, min_gap: Hours?, spacing: Small, changes: u8 }
 
-fn expect_good_paces(drawn: [Drawn], spare: Int, round: Int) {
-  var planner = Planner.new(), sources = List<Known>()
+fn expect_good_paces(drawn: [Drawn], spare: Int, round: Int, starting_interval: Duration = 24h) {
+  var planner = Planner.new(starting_interval), sources = List<Known>()
   for n, one in drawn {
     weight = F64(one.weight.pow(3))
     max_gap = one.max_gap.map(hours => hours * 45m)
@@ -153,6 +153,29 @@ test "so do the paces of a few sources on a tight budget" {
     })
 
     expect_good_paces(drawn, rng.below(4), 2 << rng.below(4))
+  }
+}
+
+// Sharing checks evenly mustn't cost any freshness. Half of these change at every check, which is
+// often so fast that their gains tie.
+test "so do the paces of sources that are alike" {
+  var rng = random.new(11)
+  for _ in 0..1500 {
+    kinds = List.filled_by(1 + rng.below(4), _ => {
+      is_fast = rng.chance(0.5)
+      Drawn {
+        weight: rng.below(7),
+        max_gap: if rng.chance(0.2) { Hours(1 + rng.below(70)) } else { none },
+        min_gap: if rng.chance(0.4) { Hours(1 + rng.below(20)) } else { none },
+        spacing: if is_fast { 0 } else { rng.below(7) },
+        changes: if is_fast { 31 } else { u8(rng.below(32)) },
+      }
+    })
+
+    // These tie with the first kind, without being like it.
+    all_kinds = kinds + kinds.first_items(1).map(one => Drawn { ..one, min_gap: 1 })
+    drawn = List.filled_by(2 + rng.below(9), _ => all_kinds[rng.below(all_kinds.size)])
+    expect_good_paces(drawn, rng.below(7), 1 << rng.below(5), 1m * (1 << rng.below(10)))
   }
 }
 
