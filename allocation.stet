@@ -68,7 +68,13 @@ pub fn allocate(demands: [Demand], budget: i128) -> List<Count> {
 
     price = cheap + (dear - cheap) / 2
     counts = all_bought_at(price, demands, few, many)
-    if total(counts) <= budget {
+    spent = total(counts)
+    if spent == budget {
+      proof tied_counts_stop(price, demands, counts, counts, counts)
+      return counts
+    }
+
+    if spent < budget {
       dear = price
       few = counts
     } else {

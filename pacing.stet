@@ -5,11 +5,17 @@
 // check per period, and then spends what's left.
 
 import ./allocation { Demand, Price, allocate, free, total }
+import ./alike { Group, Grouping, Level, checks_at }
 import ./paces { Count, Round, fastest_within, is_pace, step_at }
 import ./poisson
 
 // Returns each source's number of checks in the round. The budget is for each period.
-pub fn choose_paces(demands: [Demand], budget: Int, round: Round) -> List<Count> {
+pub fn choose_paces(
+  demands: [Demand],
+  grouping: Grouping,
+  budget: Int,
+  round: Round,
+) -> List<Count> {
   proved require demands.sum(demand => demand.least) <= budget * round
   proved require are_for(round, demands)
 
@@ -20,15 +26,17 @@ pub fn choose_paces(demands: [Demand], budget: Int, round: Round) -> List<Count>
 
   capacity = i128(budget) * round
   ideal = allocate(demands, capacity)
-  if round == 1 { return ideal }
+  levels = grouping.levels_within(ideal)
+  if round == 1 { return grouping.paces_at(levels) }
 
-  rounded = filled(demands, ideal.map(count => fastest_within(count, round)), capacity)
+  rounded = filled(grouping, levels, capacity)
 
   // If rounding gave nothing up, no choice is better, and a second search would only take time.
-  if rounded == ideal { return rounded }
+  if checks_at(levels) == total(ideal) and total(rounded) == total(ideal) { return rounded }
 
   // Small steps can use up the room for a large one that gains more than they do together.
-  whole = filled(demands, without_turns(demands, budget, round) else return rounded, capacity)
+  repeated = without_turns(demands, budget, round) else return rounded
+  whole = filled(grouping, grouping.levels_within(repeated), capacity)
   if weighted_freshness(demands, whole) > weighted_freshness(demands, rounded) {
     whole
   } else {
@@ -79,80 +87,68 @@ fn without_turns(demands: [Demand], budget: Int, round: Round) -> List<Count>? {
 }
 
 // Spends what's left of the round's checks, until no source with weight has room to move up.
-fn filled(demands: [Demand], take counts: List<Count>, capacity: i128) -> List<Count> {
-  proved require are_allowed(demands, counts, capacity)
-
+fn filled(grouping: Grouping, take levels: List<Level>, capacity: i128) -> List<Count> {
   claim terminates
-  claim are_allowed(demands, result, capacity) and leave_no_room(demands, result, capacity)
 
-  var raised = with_best_steps(demands, counts, capacity)
+  var raised = with_best_steps(grouping.groups, levels, capacity)
 
   // Any step that still fits gains too little for a float to hold, so their order doesn't matter.
-  var left = capacity - total(raised)
-  for i, demand in demands {
-    invariant are_allowed(demands, raised, capacity) and left == capacity - raised.sum()
-    invariant every j in 0..i { is_stuck(demands[j], raised[j], left) }
-
-    if demand.weight > 0.0 {
-      pace = fastest_within(Count(min(raised[i] + left, demand.most)), demand.round)
-      left -= pace - raised[i]
-      raised[i] = pace
+  var left = capacity - checks_at(raised)
+  for i, group in grouping.groups {
+    if group.demand.weight > 0.0 and has_room(group, raised[i], left) {
+      level = group.level_within(raised[i].checks + left)
+      left -= level.checks - raised[i].checks
+      raised[i] = level
     }
   }
 
-  raised
+  grouping.paces_at(raised)
 }
 
 // A source's move up to its next pace.
-data Step { source: Size, worth: Price }
+data Step { group: Size, source: Size, worth: Price }
 
 fn is_better(a: Step, b: Step) -> Bool {
   a.worth > b.worth or (a.worth == b.worth and a.source < b.source)
 }
 
 // Keeps taking the step that gains the most for each check, of those that fit and gain anything.
-fn with_best_steps(demands: [Demand], take counts: List<Count>, capacity: i128) -> List<Count> {
-  proved require are_allowed(demands, counts, capacity)
-
+fn with_best_steps(groups: [Group], take levels: List<Level>, capacity: i128) -> List<Level> {
   claim terminates
-  claim are_allowed(demands, result, capacity)
 
-  var raised = counts, left = capacity - total(raised), steps = Heap<Step>()
-  for source, demand in demands {
-    if next_worth(demand, raised[source], left) is some(worth) {
-      steps.push(Step { source, worth }, is_better)
-    }
+  var raised = levels, left = capacity - checks_at(raised), steps = Heap<Step>()
+  for i, group in groups {
+    if next_step(i, group, raised[i], left) is some(step) { steps.push(step, is_better) }
   }
 
-  while left > 0 and steps.pop(is_better) is some(Step { source, .. }) {
-    invariant are_allowed(demands, raised, capacity) and left == capacity - raised.sum()
-    invariant every step in steps.items() { step.source < demands.size }
+  while left > 0 and steps.pop(is_better) is some(Step { group: i, .. }) {
     decreases left + steps.size
 
-    demand = demands[source]
-    if not has_room(demand, raised[source], left) { continue }
+    group = groups[i]
+    if not has_room(group, raised[i], left) { continue }
 
-    size = step_at(raised[source], demand.round)
-    raised[source] += size
-    left -= size
-    if next_worth(demand, raised[source], left) is some(worth) {
-      steps.push(Step { source, worth }, is_better)
-    }
+    left -= group.step_at(raised[i])
+    raised[i] = group.level_after(raised[i])
+    if next_step(i, group, raised[i], left) is some(step) { steps.push(step, is_better) }
   }
 
   raised
 }
 
-fn has_room(demand: Demand, pace: Count, left: i128) -> Bool {
-  size = step_at(pace, demand.round)
-  size <= left and size <= demand.most - pace
+fn has_room(group: Group, level: Level, left: i128) -> Bool {
+  size = group.step_at(level)
+  size <= left and size <= group.demand.most - level.pace
 }
 
-// What each check of the next step is worth, or none if that step doesn't fit or gains nothing.
-fn next_worth(demand: Demand, pace: Count, left: i128) -> Price? {
-  if not has_room(demand, pace, left) { return none }
-  worth = demand.worth(pace + 1)
-  if worth > free { worth } else { none }
+// The group's next step, or none if it doesn't fit or gains nothing.
+fn next_step(index: Size, group: Group, level: Level, left: i128) -> Step? {
+  if not has_room(group, level, left) { return none }
+  worth = group.demand.worth(level.pace + 1)
+  if worth > free {
+    Step { group: index, source: group.sources[level.faster], worth }
+  } else {
+    none
+  }
 }
 
 // The claims above are written in terms of these definitions.

@@ -1,5 +1,6 @@
 // A repeating plan of checks, and how one is made from what's known of the sources.
 
+import ./alike { Grouping, Likeness }
 import ./allocation { Demand }
 import ./paces { Count, Round, fastest_leaving, slowest_keeping }
 import ./pacing { choose_paces, weighted_freshness }
@@ -167,7 +168,8 @@ pub fn make(requests: [Request], budget: Int, period: Interval, round: Round) ->
   needed = (demands.sum(demand => i128(demand.least)) + round - 1) / round
   if needed > budget { fail Shortfall { needed, missing: needed - budget } }
 
-  counts = choose_paces(demands, budget, round)
+  grouping = Grouping.of(demands, requests.map(likeness_of))
+  counts = choose_paces(demands, grouping, budget, round)
   round_length = period * round
   prove round_length.micros() == period.micros() * round
   wanted = List.filled_by(requests.size, i => Rhythm {
@@ -201,6 +203,7 @@ pub fn make(requests: [Request], budget: Int, period: Interval, round: Round) ->
   prove every start: Int { turns.load(rhythms, start, period.micros()) <= budget }
 
   var shares = Map<Text, Share>()
+  shares.reserve(requests.size)
   for i, request in requests {
     invariant shares.values().sum(share => share.checks()) <= counts[..i].sum()
     invariant every j in 0..i {
@@ -274,6 +277,15 @@ fn demand_of(request: Request, period: Interval, round: Round, heaviest: F64) ->
     least,
     most,
     round,
+  }
+}
+
+fn likeness_of(request: Request) -> Likeness {
+  Likeness {
+    weight: request.weight.bits(),
+    rate: request.rate.bits(),
+    max_gap: request.max_gap,
+    min_gap: request.min_gap,
   }
 }
 

@@ -33,6 +33,18 @@ test "so do daily sources in a very long round" {
   expect counts(plan) == List.filled(48, 4) + List.filled(1952, 2)
 }
 
+test "alike sources share their checks, whatever others come between them" {
+  var planner = alike(6, 1m)
+  for id in ["1", "4"] { planner.set_weight(id, 0.5) }
+  expect counts(planner.plan(9, day, start)) == [3, 0, 2, 2, 0, 2]
+}
+
+test "a tie between sources that aren't alike goes wholly to the earlier" {
+  var planner = alike(2, 1m)
+  planner.set_min_gap(each("0", "1"), 1s)
+  expect counts(planner.plan(9, day, start)) == [9, 0]
+}
+
 fn next_pace(checks: Int, round: Int) -> Int {
   if checks == 0 { 1 } else if checks < round { checks * 2 } else { checks + round }
 }
