@@ -1,7 +1,7 @@
 # Notes
 
 ## Open questions about the spec
-- **Should a promise win over a minimum gap?** The ticket doesn't say what happens if no pace keeps both. That can be so even where the minimum is the shorter: no pace in an hour has gaps of 25 to 28 minutes. For now the promise wins, and the source gets the slowest pace that keeps it. Dropping the promise would break rule 2, and refusing to plan would break rule 3. Nothing tells the caller, beyond the source's checks in the plan.
+None.
 
 ## Rules that must always hold
 1. However long the round, no period has more checks than my budget, nor has any stretch of that length while a plan repeats.
@@ -16,6 +16,7 @@
 10. No weight, estimate or budget, however large, brings a source's checks closer together than its minimum gap while a plan repeats. Only its own promise can, if no pace keeps both, and then it gets just what the promise costs.
 11. A program in a project of its own that adds the package and makes a plan can be released.
 12. Sources that are alike, with exactly the same weight, estimate, promise and minimum gap, never get paces more than one step apart. The faster pace goes to the earlier sources.
+13. A plan names every source whose minimum gap it overrides, and no other. Those are the ones whose checks come closer than that while it repeats. Each is named once, in the order of the plan's shares.
 
 ## Other rules
 - A round is a power of two from 1 to 65,536 periods, and 1 by default. Any other, or one that's too long to be a Duration, is bad input.

@@ -61,6 +61,7 @@ demo/main.stet is a farm gateway that rations its radio calls over three simulat
 | `plan.checks()` | Lists the round's checks in order, each with an `id` and an `offset` from the round's start. |
 | `plan.shares[id]` | Has a source's `checks()` for the whole round, and its expected `freshness`. |
 | `plan.freshness` | Is the weighted mean freshness, or none if no source has any weight. |
+| `plan.overridden_min_gaps` | Lists the ids of the sources that it checks more often than their minimum gaps allow, in the order of `plan.shares`. |
 
 Bad input fails with a `Problem`. The package reads no clock and saves nothing. After a restart, add your sources and replay the observations that you kept.
 
@@ -78,7 +79,17 @@ If a publisher asks not to be polled more than every 15 minutes, write `planner.
 
 - **A minimum gap is about one plan as it repeats.** When a new plan takes over, a source's first check in it may come sooner. It's also about the planned times, so a check that runs late can be closer to the next.
 - **A minimum gap longer than the round leaves a source unchecked,** with a freshness of 0, unless it has a promise. For a gap of 3 hours and a period of one hour, choose a round of at least 4.
-- **If no pace keeps both a promise and a minimum gap, the promise wins.** The source gets just what its promise costs, so its checks are closer than the minimum gap, and the call isn't refused. That can happen even where the minimum is the shorter: no pace in an hour has gaps of 25 to 28 minutes. To find out, test whether `min_gap * plan.shares[id].checks() > plan.round_length`.
+- **If no pace keeps both a promise and a minimum gap, the promise wins.** The source gets just what its promise costs, so its checks are closer than the minimum gap, and the call isn't refused. That can happen even where the minimum is the shorter: no pace in an hour has gaps of 25 to 28 minutes.
+
+A plan names each source whose minimum gap it overrides, so look before you follow it:
+
+```stet
+for id in plan.overridden_min_gaps {
+  Console.print("{id} will be checked more often than its minimum gap allows")
+}
+```
+
+**A longer round may cure it.** With a period of a minute, a source with a minimum gap of 24 hours and a weekly promise is checked every minute in a round of 1, while a round of 2,048 keeps both gaps. If no round helps, loosen one of the two.
 
 ## Choosing a round
 A round is a power of two from 1 to 65,536, and must fit in a Duration. Set the budget and the period by your cap, and then **choose a round that's long enough for its checks to go around**, so that `budget * round` is at least the number of sources, and better a few times that. For 100 sources that change daily, 10 checks an hour give a freshness of about 0.1 with a round of 1, since they only cover 10 sources. With a round of 16 they give 0.8. Long promises get cheaper too: 100 weekly ones need 100 checks an hour with a round of 1, 7 with a round of 16, and 2 with a round of 128.

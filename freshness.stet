@@ -81,7 +81,8 @@ pub fn Planner.new(starting_interval: Duration = 24h, half_life: Duration = 14 *
 
 // The weight says how much this source's freshness matters beside the others'. A `max_gap` is a
 // promise that its checks will never be further apart than that. A `min_gap` keeps them at least
-// that far apart while a plan repeats. If no pace keeps both gaps, the promise wins.
+// that far apart while a plan repeats. If no pace keeps both gaps, the promise wins, and the plan
+// names the source in `overridden_min_gaps`.
 pub fn Planner.add(
   edit self,
   id: Str,
@@ -233,6 +234,7 @@ pub fn Planner.plan(self, budget: Int, period: Duration, now: Moment, round: Int
   claim if succeeds and round == 1 { plans.is_shared_by_gain(result, wanted, budget) }
   claim if succeeds { plans.has_full_paces(result, wanted, budget, round) }
   claim if succeeds { plans.is_even_handed(result, wanted, round) }
+  claim if succeeds { plans.names_overrides(result, wanted) }
   claim if succeeds { plans.reports_on(result, wanted) }
 
   if budget < 0 { fail Problem.bad_budget }

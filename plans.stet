@@ -43,6 +43,9 @@ pub type Plan {
   pub readonly shares: Map<Text, Share>,
   // The weighted mean of the sources' freshness, or none if no source has any weight.
   pub readonly freshness: F64?,
+  // The sources whose checks come closer than their minimum gaps while this plan repeats, because
+  // their promises need that. They're in the order of `shares`. A longer round may cure it.
+  pub readonly overridden_min_gaps: List<Text>,
 }
   claim 0s < @period <= @round_length
   claim every id, share in @shares {
@@ -150,6 +153,7 @@ pub fn make(requests: [Request], budget: Int, period: Interval, round: Round) ->
     }
   }
 
+  claim if succeeds { names_overrides(result, requests) }
   claim if succeeds and round == 1 { is_shared_by_gain(result, requests, budget) }
   claim if succeeds { has_full_paces(result, requests, budget, round) }
   claim if succeeds { is_even_handed(result, requests, round) }
@@ -233,7 +237,14 @@ pub fn make(requests: [Request], budget: Int, period: Interval, round: Round) ->
     }
   }
 
-  plan = Plan { period, round_length, shares, freshness: mean_freshness(demands, counts) }
+  plan = Plan {
+    period,
+    round_length,
+    shares,
+    freshness: mean_freshness(demands, counts),
+    overridden_min_gaps: checked_too_often(requests, counts, round_length),
+  }
+
   prove counts_for(requests, plan) == counts
   plan
 }
@@ -287,6 +298,17 @@ fn likeness_of(request: Request) -> Likeness {
     max_gap: request.max_gap,
     min_gap: request.min_gap,
   }
+}
+
+fn checked_too_often(requests: [Request], counts: [Count], round_length: Duration) -> List<Text> {
+  require counts.size == requests.size
+
+  var ids = List<Text>()
+  for i, request in requests {
+    if request.min_gap is some(gap) and counts[i] > round_length / gap { ids.push(request.id) }
+  }
+
+  ids
 }
 
 fn mean_freshness(demands: [Demand], counts: [Count]) -> F64? {
@@ -379,6 +401,13 @@ pub spec fn Plan.spares(self, id: Str, min_gap: Interval?) -> Bool {
   share = @shares.get(id) else return false
   gap = min_gap else return true
   share.checks() * gap.micros() <= @round_length.micros()
+}
+
+// The plan names just the sources that it doesn't spare, in order.
+pub spec fn names_overrides(plan: Plan, requests: [Request]) -> Bool {
+  overridden = requests.filter(request => not plan.spares(request.id, request.min_gap))
+  plan.overridden_min_gaps.size == overridden.size
+    and every i, request in overridden { plan.overridden_min_gaps[i] == request.id }
 }
 
 // What the search should be asked for. A source's weight is relative to the

@@ -4,7 +4,8 @@
 set -e
 . test/helpers/outside.sh
 
-sed -n '/^```stet$/,/^```$/p' README.md | grep -v '^```' | release_outside
+# README.md's example is its first block of code.
+sed '1,/^```stet$/d; /^```$/,$d' README.md | release_outside
 
 for program in demo/main.stet bench/*.stet; do
   sed 's|^import freshness|import polling/freshness|' "$program" | release_outside
@@ -30,6 +31,7 @@ fn main() {
   planner.set_min_gap("news", 15m)
   planner.observe("news", Moment.epoch(), true)
   planner.set_weight("news", planner.changes_per("news", 1h, Moment.epoch()))
+  for id in planner.plan(10, 1h, Moment.epoch()).overridden_min_gaps { Console.print(id) }
   Console.print("{hourly_checks(planner, 10, 8)}")
 }
 END

@@ -129,13 +129,19 @@ data Change {
   period: (Few, Tiny),
 }
 
-// Only a promise brings checks closer than the minimum gap, and then it gets just what it costs.
-fn expect_far_enough_apart(plan: Plan, id: Str, min_gap: Duration, promised: Int) {
+fn has_checks_closer(plan: Plan, id: Str, gap: Duration) -> Bool {
   offsets = offsets_of(plan, id)
   for i, offset in offsets {
     next = offsets.get(i + 1) else (offsets[0] + plan.round_length)
-    expect next - offset >= min_gap or offsets.size == promised
+    if next - offset < gap { return true }
   }
+
+  false
+}
+
+// Only a promise brings checks closer than the minimum gap, and then it gets just what it costs.
+fn expect_far_enough_apart(plan: Plan, id: Str, min_gap: Duration, promised: Int) {
+  expect not has_checks_closer(plan, id, min_gap) or offsets_of(plan, id).size == promised
 }
 
 test "budgets and promises are kept as rounds change" (gaps: [Gap?; 8], changes: List<Change>) {
@@ -193,6 +199,11 @@ fn follow_rounds(gaps: [Gap?; 8], changes: [(Change, [Micros?; 8])]) {
       promised = gaps[n].map(gap => cost_in_round(gap * 1us, period, round)) else 0
       if micros is some(gap) { expect_far_enough_apart(plan, "{n}", gap * 1us, promised) }
     }
+
+    expect plan.overridden_min_gaps == plan.shares.keys().filter(id => {
+      n = id.to_int() else panic("the ids are numbers")
+      min_gaps[n] is some(gap) and has_checks_closer(plan, id, gap * 1us)
+    })
 
     for id, share in plan.shares {
       has_turns = 0 < share.checks() < round

@@ -138,3 +138,38 @@ test "a longer round keeps both gaps where a round of 1 can't" {
   expect counts(planner.plan(10, 1h, start)) == [1]
   expect counts(planner.plan(10, 1h, start, round: 8)) == [4]
 }
+
+test "a plan names a source whose minimum gap it overrides, until the round is long enough" {
+  planner = only(24h, max_gap: 168h)
+  short = planner.plan(20, 1m, start, each(1, 16, 1024))
+  expect counts(short) == [1] and short.overridden_min_gaps == ["a"]
+
+  long = planner.plan(20, 1m, start, round: 2048)
+  expect counts(long) == [1] and long.overridden_min_gaps.is_empty()
+}
+
+test "a plan names each overridden source in order, and no other" {
+  var planner = only(2h, max_gap: 3h)
+  planner.add("b", max_gap: 28m, min_gap: 25m)
+  planner.add("c", max_gap: 4h, min_gap: 2h)
+  planner.add("d", min_gap: 9h)
+  planner.add("e", 0.0, max_gap: 1h)
+  plan = planner.plan(10, 1h, start, round: 8)
+  expect counts(plan) == [8, 24, 4, 0, 8] and plan.overridden_min_gaps == ["a", "b"]
+
+  planner.set_max_gap("a", none)
+  expect planner.plan(10, 1h, start, round: 8).overridden_min_gaps == ["b"]
+}
+
+test "a minimum gap is overridden if even one gap is a microsecond short" {
+  // Seven checks in an hour are this far apart, or a microsecond more.
+  gap = 1h / 7
+  expect only(gap, max_gap: gap + 1us).plan(10, 1h, start).overridden_min_gaps.is_empty()
+  expect only(gap + 1us, max_gap: gap + 1us).plan(10, 1h, start).overridden_min_gaps == ["a"]
+}
+
+test "the longest minimum gap can be overridden in the longest round" {
+  longest = (1 << 60) * 1us
+  plan = only(longest, max_gap: each(1us, longest / 2)).plan(Int.max_value(), longest, start)
+  expect plan.overridden_min_gaps == ["a"]
+}
