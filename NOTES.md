@@ -23,7 +23,7 @@ None.
 - A source gets no checks, a whole number in every period, or a turn every 2, 4, 8... periods, up to the round.
 - A promised source takes turns only if they're at most half its maximum gap apart. A promise costs its slowest allowed pace, and the costs are added exactly and rounded up once.
 - A source with a minimum gap gets only paces whose checks are at least that far apart, or none if the gap is longer than the round, unless its promise needs more. The checks that this saves go to other sources, or are left unspent if none can use them.
-- A minimum gap is about one plan as it repeats. When a new plan takes over, a source's first check in it may come sooner.
+- A minimum gap is about one plan as it repeats. When a new plan takes over, a source's first check in it routinely comes sooner, so a caller with a hard limit has to enforce it.
 - A source's first observation only records its time, since there's no earlier check to compare it with.
 - An observation must be later than the source's last one.
 - If `now` is before a source's last observation, its evidence is taken as it stood at that observation.

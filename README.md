@@ -72,12 +72,13 @@ Bad input fails with a `Problem`. The package reads no clock and saves nothing. 
 - **A source's pace** is no checks, a whole number in every period, or a turn every 2, 4, 8... periods, up to the round. While a plan repeats, no stretch of time one period long holds more checks than the budget, wherever it starts. One that straddles a change of plan can hold more.
 - **A promise costs its slowest allowed pace.** A promised source takes turns only if they're at most half its maximum gap apart, since the next plan may move its turn. A turn every 8 periods costs an eighth of a check. The costs are added exactly, and rounded up once.
 - **A new plan takes over at the end of a round.** A promise that both plans make holds across the change, whatever happened to the budget, the round, the weights, the estimates or the other sources. It holds if the period changes too, **unless either plan has that source taking turns**. It doesn't if you switch in the middle of a round, as a program does if it restarts and begins a new round at once.
-- **Paces come in steps,** so a round above 1 may fall slightly short of the best choice. Up to rounding, it's at least as fresh as the best with one check fewer per period, and as the plan with a round of 1. It leaves no room for a source with weight to move up to its next pace. All of that counts only the paces that each source may have.
+- **Paces come in steps,** so a round above 1 may fall short of the best choice. **On a small budget the loss can be large:** a budget of 3 gave a freshness of 0.39 where 0.44 was possible, and a loss of 0.11 has been seen with a budget under 10. Up to rounding, the plan is at least as fresh as the best with one check fewer per period, and as the plan with a round of 1. It leaves no room for a source with weight to move up to its next pace. All of that counts only the paces that each source may have.
 
 ## Minimum gaps
 If a publisher asks not to be polled more than every 15 minutes, write `planner.add("news", min_gap: 15m)`. The source then gets only paces whose checks are at least that far apart. The checks that this saves go to the other sources, and any that no source can use are left unspent.
 
-- **A minimum gap is about one plan as it repeats.** When a new plan takes over, a source's first check in it may come sooner. It's also about the planned times, so a check that runs late can be closer to the next.
+- **A minimum gap is about one plan as it repeats.** When a new plan takes over, a source's first check in it can come much sooner, and **that's routine when you replan,** as the example does in each round. For 100 sources with minimum gaps of 15 minutes, 5 checks a minute and a round of 16, 412 of 7,100 gaps were too short, and the shortest was 48 seconds. It's also about the planned times, so a check that runs late can be closer to the next.
+- **If you have a hard limit, you must enforce it yourself.** Keep the time of each source's last check, and skip or delay one that would come too soon. That lengthens the source's wait, so leave room for it in any promise.
 - **A minimum gap longer than the round leaves a source unchecked,** with a freshness of 0, unless it has a promise. For a gap of 3 hours and a period of one hour, choose a round of at least 4.
 - **If no pace keeps both a promise and a minimum gap, the promise wins.** The source gets just what its promise costs, so its checks are closer than the minimum gap, and the call isn't refused. That can happen even where the minimum is the shorter: no pace in an hour has gaps of 25 to 28 minutes.
 
