@@ -30,6 +30,8 @@ None.
 - A weight is finite and not negative. A source with a weight of 0 gets only what its promise costs. So does one whose weight is so small beside the heaviest that their ratio rounds to 0.
 - A budget may be 0. A period, a maximum gap, a minimum gap, a starting interval and a half-life must be longer than 0s.
 - Sources with whole checks are staggered by a hash of their ids, and turns are spread evenly through the period. So checks of different sources may fall close together, or at the same moment.
+- Where checks gain the same for sources that aren't alike, the earlier source takes all that it can, and shares them only with those like it.
+- In a round above 1, even paces can't always add up to the checks that uneven ones would. Rule 12 still holds, even if uneven paces would be fresher, and so does rule 4.
 - The same calls in the same order give the same plan, even where sources are tied.
 
 The owner has settled these, and wants them as they are:

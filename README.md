@@ -70,6 +70,7 @@ Bad input fails with a `Problem`. The package reads no clock and saves nothing. 
 - **Estimates** are the most probable rate under a Poisson model, where a check that finds a change may hide several. A new source starts at one change per `starting_interval`, which a few observations outweigh.
 - **Observations fade** by half in each `half_life`. An abandoned source's estimate drifts back to the starting one, and it's tried again only if that earns it a check. No check is spent just to learn, so on a tight budget a source may never be checked at all, unless it has a promise.
 - **A source's pace** is no checks, a whole number in every period, or a turn every 2, 4, 8... periods, up to the round. While a plan repeats, no stretch of time one period long holds more checks than the budget, wherever it starts. One that straddles a change of plan can hold more.
+- **Sources that are alike share their checks evenly.** Those with exactly the same weight, estimate, promise and minimum gap get the same pace or two neighboring ones, and the faster goes to the earlier sources in `plan.shares`.
 - **A promise costs its slowest allowed pace.** A promised source takes turns only if they're at most half its maximum gap apart, since the next plan may move its turn. A turn every 8 periods costs an eighth of a check. The costs are added exactly, and rounded up once.
 - **A new plan takes over at the end of a round.** A promise that both plans make holds across the change, whatever happened to the budget, the round, the weights, the estimates or the other sources. It holds if the period changes too, **unless either plan has that source taking turns**. It doesn't if you switch in the middle of a round, as a program does if it restarts and begins a new round at once.
 - **Paces come in steps,** so a round above 1 may fall short of the best choice. **On a small budget the loss can be large:** a budget of 3 gave a freshness of 0.39 where 0.44 was possible, and a loss of 0.11 has been seen with a budget under 10. Up to rounding, the plan is at least as fresh as the best with one check fewer per period, and as the plan with a round of 1. It leaves no room for a source with weight to move up to its next pace. All of that counts only the paces that each source may have.
@@ -107,6 +108,8 @@ These rules are about the planned times. A source never gets more than one check
 - A plan lists its checks in order. While it repeats, no stretch of one period holds more of them than the budget, wherever it starts and however long the round is.
 - A promised source is first checked within its maximum gap of the plan's start, and never waits longer than that for its next check. That holds when the plan repeats, and when any other plan with that promise takes over at a round's end, provided that it has the same period or neither plan has that source taking turns.
 - While a plan repeats, a source's checks are at least its minimum gap apart, whatever the weights, the estimates and the budget. That doesn't hold across a change of plan. **Nor does it hold if the source's promise costs more checks than its minimum gap allows.** The source then gets exactly that cost. Every promise costs at least one check in each round, so any promise overrides a minimum gap that's longer than the round.
+- `plan.overridden_min_gaps` names exactly the sources whose checks come closer than their minimum gaps while the plan repeats, once each and in the planner's order.
+- Of two sources that are alike, the earlier has the same pace as the later, or the next one up.
 - With a valid budget, period and round, planning is refused exactly when the promises cost more than the budget. Each costs its slowest allowed pace, and the total is rounded up once. The need that's reported is the smallest budget that's accepted.
 - While a plan repeats, a source's checks are evenly spaced, to within a microsecond.
 - Each source gets no checks, a whole number in every period, or a turn every 2, 4, 8... periods. With a round above 1, the unspent checks are too few to move any source with weight to a faster pace that its minimum gap allows. A weight counts here unless its ratio to the heaviest rounds to 0.
@@ -124,9 +127,11 @@ The proofs assume that memory doesn't run out, and that the search for an estima
 ## What's only tested
 - The formulas for freshness and for what a check gains, against simulated sources and high-precision values. Tests also find that gains are positive and diminish, with an `r` of at most 1e-15 where the heaviest weight is 1.
 - That the most gain means the freshest plan, which rests on those formulas and on weighting them. Small plans are compared with an exhaustive search, for periods from milliseconds to years. In large ones, moving checks between two sources mustn't help.
-- That a round above 1 is at least as fresh as the best paces with one check fewer per period, and as a round of 1, and that a source with no weight gets only what its promise costs. Small plans are compared with an exhaustive search, with and without minimum gaps. Where a promise overrides a minimum gap in a round of 1, that source is counted at the fastest pace that it may have in the longer round. In a simulation of 300 feeds, hourly plans with a round of 16 or 32 come within 0.01 of the freshness of daily ones.
+- That a round above 1 is at least as fresh as the best paces with one check fewer per period, and as a round of 1, and that a source with no weight gets only what its promise costs. Small plans are compared with an exhaustive search, with and without minimum gaps and alike sources. Where a promise overrides a minimum gap in a round of 1, that source is counted at the fastest pace that it may have in the longer round. In a simulation of 300 feeds, hourly plans with a round of 16 or 32 come within 0.01 of the freshness of daily ones.
 - The weighted mean in `plan.freshness`.
 - The estimates and their fading, against simulated sources and a plain version that keeps every observation, with varied settings and edits. That an estimated rate is never zero or infinite is tested on gaps and settings from a microsecond to the longest Duration.
 - The default settings, which `Problem` a rejected call gives, and its message.
+- That `plan.shares` is in the same order as `plan.overridden_min_gaps`.
 - The example above, including with empty plans and late checks.
+- That a program in a project of its own can be released. Its release proves some of the package's claims again, which takes about a minute the first time. test/callers.sh releases one such program, and slow/all_callers.sh releases the example and several more. Run that too after you change or prune a proof.
 - That checks are staggered, and whole checks in the same way from one release to the next.

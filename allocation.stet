@@ -206,3 +206,28 @@ proof fn tied_counts_stop(
 
   claim stops_at(price, demands, counts)
 }
+
+// Of the sources with this demand, one has at least this many checks, and one has at most this
+// many.
+pub spec fn is_among(demands: [Demand], counts: [Count], demand: Demand, count: Count) -> Bool {
+  counts.size == demands.size
+    and (any i in 0..counts.size { identical(demands[i], demand) and counts[i] >= count })
+    and (any i in 0..counts.size { identical(demands[i], demand) and counts[i] <= count })
+}
+
+pub proof fn counts_among_others_stop(
+  demands: [Demand],
+  others: [Count],
+  counts: [Count],
+  budget: Int,
+) {
+  require stops_at_one_price(demands, others, budget)
+  require counts.size == demands.size and counts.sum() == others.sum()
+  require every i, demand in demands { is_among(demands, others, demand, counts[i]) }
+
+  claim stops_at_one_price(demands, counts, budget)
+
+  prove every price: Price {
+    if stops_at(price, demands, others) { stops_at(price, demands, counts) }
+  }
+}

@@ -88,3 +88,19 @@ pub spec fn are_close(slower: Count, faster: Count, round: Round) -> Bool {
 pub spec fn keeps(checks: Count, max_gap: Span, period: Span, round: Round) -> Bool {
   period * round * (if checks < round { 2 } else { 1 }) <= checks * max_gap
 }
+
+pub proof fn step_leads_to_next(pace: Count, round: Round) {
+  require is_pace(pace, round)
+
+  spec next = pace + step_at(pace, round)
+  claim if next <= 1 << 60 { is_pace(next, round) }
+  claim every other: Count {
+    if is_pace(other, round) and pace < other { next <= other }
+  }
+}
+
+pub proof fn steps_grow(slower: Count, faster: Count, round: Round) {
+  require slower <= faster
+
+  claim step_at(slower, round) <= step_at(faster, round)
+}

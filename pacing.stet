@@ -5,7 +5,7 @@
 // check per period, and then spends what's left.
 
 import ./allocation { Demand, Price, allocate, free, total }
-import ./alike { Group, Grouping, Level, checks_at }
+import ./alike { Group, Grouping, Level, are_levels, checks_at, spent_at }
 import ./paces { Count, Round, fastest_within, is_pace, step_at }
 import ./poisson
 
@@ -17,26 +17,39 @@ pub fn choose_paces(
   round: Round,
 ) -> List<Count> {
   proved require demands.sum(demand => demand.least) <= budget * round
-  proved require are_for(round, demands)
+  proved require are_for(round, demands) and grouping.divides(demands)
 
   claim terminates
+  claim grouping.is_even(result, round)
   claim are_allowed(demands, result, budget * round)
   claim if round > 1 { leave_no_room(demands, result, budget * round) }
   claim if round == 1 { allocation.stops_at_one_price(demands, result, budget) }
 
   capacity = i128(budget) * round
   ideal = allocate(demands, capacity)
+  proof alike.counts_can_be_pooled(grouping, demands, ideal, round)
   levels = grouping.levels_within(ideal)
-  if round == 1 { return grouping.paces_at(levels) }
+  if round == 1 {
+    counts = grouping.paces_at(levels)
+    proof alike.levels_are_even(grouping, demands, levels, counts, round)
+    proof alike.sharing_keeps_the_price(grouping, demands, ideal, levels, counts, budget)
+    return counts
+  }
 
-  rounded = filled(grouping, levels, capacity)
+  rounded_levels = filled(grouping.groups, levels, capacity)
+  rounded = grouping.paces_at(rounded_levels)
+  proof full_levels_are_good(grouping, demands, rounded_levels, rounded, capacity, round)
 
   // If rounding gave nothing up, no choice is better, and a second search would only take time.
   if checks_at(levels) == total(ideal) and total(rounded) == total(ideal) { return rounded }
 
   // Small steps can use up the room for a large one that gains more than they do together.
   repeated = without_turns(demands, budget, round) else return rounded
-  whole = filled(grouping, grouping.levels_within(repeated), capacity)
+  proof alike.counts_can_be_pooled(grouping, demands, repeated, round)
+  whole_levels = filled(grouping.groups, grouping.levels_within(repeated), capacity)
+  whole = grouping.paces_at(whole_levels)
+  proof full_levels_are_good(grouping, demands, whole_levels, whole, capacity, round)
+
   if weighted_freshness(demands, whole) > weighted_freshness(demands, rounded) {
     whole
   } else {
@@ -87,22 +100,30 @@ fn without_turns(demands: [Demand], budget: Int, round: Round) -> List<Count>? {
 }
 
 // Spends what's left of the round's checks, until no source with weight has room to move up.
-fn filled(grouping: Grouping, take levels: List<Level>, capacity: i128) -> List<Count> {
-  claim terminates
+fn filled(groups: [Group], take levels: List<Level>, capacity: i128) -> List<Level> {
+  proved require fit(groups, levels, capacity) and capacity <= 1 << 100
 
-  var raised = with_best_steps(grouping.groups, levels, capacity)
+  claim terminates
+  claim fit(groups, result, capacity) and are_full(groups, result, capacity)
+
+  var raised = with_best_steps(groups, levels, capacity)
 
   // Any step that still fits gains too little for a float to hold, so their order doesn't matter.
   var left = capacity - checks_at(raised)
-  for i, group in grouping.groups {
+  for i, group in groups {
+    invariant fit(groups, raised, capacity) and left == capacity - spent_at(raised)
+    invariant every j in 0..i { is_full(groups[j], raised[j], left) }
+
+    proof paces.step_leads_to_next(raised[i].pace, group.demand.round)
     if group.demand.weight > 0.0 and has_room(group, raised[i], left) {
       level = group.level_within(raised[i].checks + left)
+      proof alike.highest_takes_most(group, raised[i], level, raised[i].checks + left)
       left -= level.checks - raised[i].checks
       raised[i] = level
     }
   }
 
-  grouping.paces_at(raised)
+  raised
 }
 
 // A source's move up to its next pace.
@@ -114,7 +135,10 @@ fn is_better(a: Step, b: Step) -> Bool {
 
 // Keeps taking the step that gains the most for each check, of those that fit and gain anything.
 fn with_best_steps(groups: [Group], take levels: List<Level>, capacity: i128) -> List<Level> {
+  proved require fit(groups, levels, capacity) and capacity <= 1 << 100
+
   claim terminates
+  claim fit(groups, result, capacity)
 
   var raised = levels, left = capacity - checks_at(raised), steps = Heap<Step>()
   for i, group in groups {
@@ -122,6 +146,8 @@ fn with_best_steps(groups: [Group], take levels: List<Level>, capacity: i128) ->
   }
 
   while left > 0 and steps.pop(is_better) is some(Step { group: i, .. }) {
+    invariant fit(groups, raised, capacity) and left == capacity - spent_at(raised)
+    invariant every step in steps.items() { step.group < groups.size }
     decreases left + steps.size
 
     group = groups[i]
@@ -142,6 +168,8 @@ fn has_room(group: Group, level: Level, left: i128) -> Bool {
 
 // The group's next step, or none if it doesn't fit or gains nothing.
 fn next_step(index: Size, group: Group, level: Level, left: i128) -> Step? {
+  proved require group.allows(level)
+
   if not has_room(group, level, left) { return none }
   worth = group.demand.worth(level.pace + 1)
   if worth > free {
@@ -174,5 +202,43 @@ pub spec fn leave_no_room(demands: [Demand], counts: [Count], capacity: Int) -> 
 spec fn is_stuck(demand: Demand, checks: Count, left: Int) -> Bool {
   not (demand.weight > 0.0) or every pace: Count {
     if is_pace(pace, demand.round) and checks < pace <= demand.most { pace - checks > left }
+  }
+}
+
+spec fn fit(groups: [Group], levels: [Level], capacity: Int) -> Bool {
+  are_levels(groups, levels) and spent_at(levels) <= capacity
+}
+
+// No group with weight could take its next step with the checks that are left.
+spec fn are_full(groups: [Group], levels: [Level], capacity: Int) -> Bool {
+  levels.size == groups.size
+    and every i, group in groups { is_full(group, levels[i], capacity - spent_at(levels)) }
+}
+
+spec fn is_full(group: Group, level: Level, left: Int) -> Bool {
+  not (group.demand.weight > 0.0) or group.is_highest(level, level.checks + left)
+}
+
+proof fn full_levels_are_good(
+  grouping: Grouping,
+  demands: [Demand],
+  levels: [Level],
+  counts: [Count],
+  capacity: Int,
+  round: Round,
+) {
+  require grouping.divides(demands) and are_for(round, demands) and grouping.gives(levels, counts)
+  require fit(grouping.groups, levels, capacity) and are_full(grouping.groups, levels, capacity)
+
+  claim are_allowed(demands, counts, capacity) and leave_no_room(demands, counts, capacity)
+  claim grouping.is_even(counts, round)
+
+  alike.levels_give_paces(grouping, demands, levels, counts)
+  alike.levels_are_even(grouping, demands, levels, counts, round)
+  spec left = capacity - counts.sum()
+  prove every i, place in grouping.places { is_stuck(demands[i], counts[i], left) } by {
+    if demands[i].weight > 0.0 {
+      alike.no_source_has_room(grouping.groups[place.group], levels[place.group], counts[i], left)
+    }
   }
 }

@@ -172,8 +172,12 @@ pub fn make(requests: [Request], budget: Int, period: Interval, round: Round) ->
   needed = (demands.sum(demand => i128(demand.least)) + round - 1) / round
   if needed > budget { fail Shortfall { needed, missing: needed - budget } }
 
-  grouping = Grouping.of(demands, requests.map(likeness_of))
+  prove identical(demands, demands_for(requests, period, round))
+  proof alike_sources_ask_the_same(requests, period, round)
+  grouping = group_alike(requests, demands)
   counts = choose_paces(demands, grouping, budget, round)
+  prove are_even(requests, counts, round)
+
   round_length = period * round
   prove round_length.micros() == period.micros() * round
   wanted = List.filled_by(requests.size, i => Rhythm {
@@ -200,8 +204,6 @@ pub fn make(requests: [Request], budget: Int, period: Interval, round: Round) ->
   prove every i, request in requests {
     identical(demands[i].changes, request.rate * round_length.float_seconds())
   }
-
-  prove identical(demands, demands_for(requests, period, round))
 
   prove turns.checks_in(wanted) == counts.sum()
   prove every start: Int { turns.load(rhythms, start, period.micros()) <= budget }
@@ -246,6 +248,7 @@ pub fn make(requests: [Request], budget: Int, period: Interval, round: Round) ->
   }
 
   prove counts_for(requests, plan) == counts
+  prove has_counts(plan, requests, counts, round_length)
   plan
 }
 
@@ -291,6 +294,26 @@ fn demand_of(request: Request, period: Interval, round: Round, heaviest: F64) ->
   }
 }
 
+fn group_alike(requests: [Request], demands: [Demand]) -> Grouping {
+  proved require ask_the_same(requests, demands)
+
+  claim result.divides(demands)
+  claim every j in 0..requests.size {
+    every i in 0..j {
+      if are_alike(requests[i], requests[j]) { result.places[i].is_before(result.places[j]) }
+    }
+  }
+
+  likenesses = List.filled_by(requests.size, i => likeness_of(requests[i]))
+  prove every j in 0..requests.size {
+    every i in 0..j {
+      (likenesses[i] == likenesses[j]) == are_alike(requests[i], requests[j])
+    }
+  }
+
+  Grouping.of(demands, likenesses)
+}
+
 fn likeness_of(request: Request) -> Likeness {
   Likeness {
     weight: request.weight.bits(),
@@ -303,9 +326,21 @@ fn likeness_of(request: Request) -> Likeness {
 fn checked_too_often(requests: [Request], counts: [Count], round_length: Duration) -> List<Text> {
   require counts.size == requests.size
 
+  claim every plan: Plan {
+    if has_counts(plan, requests, counts, round_length) { are_overridden(result, requests, plan) }
+  }
+
   var ids = List<Text>()
   for i, request in requests {
-    if request.min_gap is some(gap) and counts[i] > round_length / gap { ids.push(request.id) }
+    invariant every plan: Plan {
+      if has_counts(plan, requests, counts, round_length) {
+        are_overridden(ids, requests[..i], plan)
+      }
+    }
+
+    if request.min_gap is some(gap) and i128(counts[i]) * gap.micros() > round_length.micros() {
+      ids.push(request.id)
+    }
   }
 
   ids
@@ -405,9 +440,25 @@ pub spec fn Plan.spares(self, id: Str, min_gap: Interval?) -> Bool {
 
 // The plan names just the sources that it doesn't spare, in order.
 pub spec fn names_overrides(plan: Plan, requests: [Request]) -> Bool {
+  are_overridden(plan.overridden_min_gaps, requests, plan)
+}
+
+spec fn are_overridden(ids: [Text], requests: [Request], plan: Plan) -> Bool {
   overridden = requests.filter(request => not plan.spares(request.id, request.min_gap))
-  plan.overridden_min_gaps.size == overridden.size
-    and every i, request in overridden { plan.overridden_min_gaps[i] == request.id }
+  ids.size == overridden.size and every i, request in overridden { ids[i] == request.id }
+}
+
+spec fn has_counts(
+  plan: Plan,
+  requests: [Request],
+  counts: [Count],
+  round_length: Duration,
+) -> Bool {
+  plan.round_length == round_length
+    and counts.size == requests.size
+    and every i, request in requests {
+      plan.shares.get(request.id) is some(share) and share.checks() == counts[i]
+    }
 }
 
 // What the search should be asked for. A source's weight is relative to the
@@ -460,8 +511,11 @@ pub spec fn has_full_paces(plan: Plan, requests: [Request], budget: Int, periods
 // Of two sources that are alike, the earlier is no slower, and no pace lies between theirs.
 pub spec fn is_even_handed(plan: Plan, requests: [Request], periods: Int) -> Bool {
   round = Round.of(periods) else return false
-  counts = counts_for(requests, plan)
-  every j in 0..requests.size {
+  are_even(requests, counts_for(requests, plan), round)
+}
+
+spec fn are_even(requests: [Request], counts: [Count], round: Round) -> Bool {
+  counts.size == requests.size and every j in 0..requests.size {
     every i in 0..j {
       if are_alike(requests[i], requests[j]) { paces.are_close(counts[j], counts[i], round) }
     }
@@ -473,6 +527,20 @@ spec fn are_alike(a: Request, b: Request) -> Bool {
     and identical(a.rate, b.rate)
     and a.max_gap == b.max_gap
     and a.min_gap == b.min_gap
+}
+
+spec fn ask_the_same(requests: [Request], demands: [Demand]) -> Bool {
+  demands.size == requests.size and every j in 0..requests.size {
+    every i in 0..j {
+      if are_alike(requests[i], requests[j]) { identical(demands[i], demands[j]) }
+    }
+  }
+}
+
+proof fn alike_sources_ask_the_same(requests: [Request], period: Interval, round: Round) {
+  require period.micros() * round <= 1 << 60 and requests.size <= Size.max_items()
+
+  claim ask_the_same(requests, demands_for(requests, period, round))
 }
 
 // The plan has just these sources, each with the freshness that its own rate and checks give it.
@@ -587,6 +655,16 @@ pub proof fn no_source_is_checked_too_soon(plan: Plan, id: Str, min_gap: Interva
   } by {
     spacing.checks_stay_apart(rhythm, gap, a, b)
   }
+}
+
+// A source that isn't spared really is checked too soon while the plan repeats.
+pub proof fn an_override_is_real(plan: Plan, id: Str, min_gap: Interval) {
+  require plan.shares.has(id) and not plan.spares(id, min_gap)
+
+  spec rhythm = plan.shares[id].rhythm
+  claim any index in 0..rhythm.checks { rhythm.gap_after(index, rhythm) < min_gap.micros() }
+
+  spacing.some_gap_is_short(rhythm, min_gap.micros(), 0)
 }
 
 proof fn faster_is_safe(rhythm: Rhythm, least: Count, max_gap: Span, period: Span, round: Round) {

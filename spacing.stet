@@ -76,6 +76,19 @@ pub proof fn checks_stay_apart(rhythm: Rhythm, min_gap: Span, first: Int, second
   claim rhythm.period + apart >= min_gap
 }
 
+// If the checks from `first` on don't have `min_gap` each before the next round's first, then one
+// of their gaps is shorter than that.
+pub proof fn some_gap_is_short(rhythm: Rhythm, min_gap: Span, first: Int) {
+  require 0 <= first < rhythm.checks
+  require rhythm.period + rhythm.offset(0) - rhythm.offset(first)
+    < (rhythm.checks - first) * min_gap
+  decreases rhythm.checks - first
+
+  claim any index in 0..rhythm.checks { rhythm.gap_after(index, rhythm) < min_gap }
+
+  if rhythm.gap_after(first, rhythm) >= min_gap { some_gap_is_short(rhythm, min_gap, first + 1) }
+}
+
 pub spec fn Rhythm.has_enough_for(self, max_gap: Span) -> Bool { @period <= @checks * max_gap }
 
 // Enough checks keep every gap, including the one into another rhythm of the same source.
