@@ -83,7 +83,20 @@ pub fn Grouping.levels_within(self, counts: [Count]) -> List<Level> {
   claim every i, group in @groups { group.is_highest(result[i], group.pooled(counts)) }
   claim spent_at(result) <= @groups.sum(group => group.pooled(counts))
 
-  @groups.map(group => group.level_within(group.pool(counts)))
+  // With `map`, the proof takes a search that a caller's release doesn't always finish.
+  var levels = List<Level>()
+  levels.reserve(@groups.size)
+  for i, group in @groups {
+    invariant levels.size == i and every j in 0..i {
+      @groups[j].allows(levels[j]) and @groups[j].is_highest(levels[j], @groups[j].pooled(counts))
+    }
+
+    invariant spent_at(levels) <= @groups[..i].sum(earlier => earlier.pooled(counts))
+
+    levels.push(group.level_within(group.pool(counts)))
+  }
+
+  levels
 }
 
 fn Group.pool(self, counts: [Count]) -> i128 {

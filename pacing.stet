@@ -20,6 +20,7 @@ pub fn choose_paces(
   proved require are_for(round, demands) and grouping.divides(demands)
 
   claim terminates
+  claim result.size == demands.size
   claim grouping.is_even(result, round)
   claim are_allowed(demands, result, budget * round)
   claim if round > 1 { leave_no_room(demands, result, budget * round) }

@@ -324,7 +324,7 @@ fn likeness_of(request: Request) -> Likeness {
 }
 
 fn checked_too_often(requests: [Request], counts: [Count], round_length: Duration) -> List<Text> {
-  require counts.size == requests.size
+  proved require counts.size == requests.size
 
   claim every plan: Plan {
     if has_counts(plan, requests, counts, round_length) { are_overridden(result, requests, plan) }
@@ -347,7 +347,7 @@ fn checked_too_often(requests: [Request], counts: [Count], round_length: Duratio
 }
 
 fn mean_freshness(demands: [Demand], counts: [Count]) -> F64? {
-  require counts.size == demands.size
+  proved require counts.size == demands.size
 
   var weights = 0.0
   for demand in demands { weights += demand.weight }
