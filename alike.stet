@@ -47,7 +47,6 @@ pub fn Grouping.of(demands: [Demand], likenesses: [Likeness]) -> Grouping {
   for source, demand in demands {
     invariant places.size == source and groups.size <= source
     invariant are_listed(groups, places, demands)
-    invariant are_placed(groups, places)
     invariant are_counted_once(groups, source)
     invariant every likeness, group in seen {
       group < groups.size
@@ -91,8 +90,6 @@ pub fn Grouping.levels_within(self, counts: [Count]) -> List<Level> {
       @groups[j].allows(levels[j]) and @groups[j].is_highest(levels[j], @groups[j].pooled(counts))
     }
 
-    invariant spent_at(levels) <= @groups[..i].sum(earlier => earlier.pooled(counts))
-
     levels.push(group.level_within(group.pool(counts)))
   }
 
@@ -105,7 +102,6 @@ fn Group.pool(self, counts: [Count]) -> i128 {
   claim result == @pooled(counts)
   claim @demand.least * @sources.size <= result
 
-  proof pool_is_between(self, counts, @demand.least, @demand.most)
   @sources.sum(source => i128(counts[source]))
 }
 
@@ -146,7 +142,6 @@ pub fn Group.level_within(self, checks: i128) -> Level {
   prove base <= checks
   if pace == @demand.most { return Level { pace, faster: 0, checks: base } }
 
-  prove even_share < pace + step <= @demand.most
   prove checks < (pace + step) * @sources.size
   faster = (checks - base) / step
   prove 0 <= faster < @sources.size

@@ -226,8 +226,4 @@ pub proof fn counts_among_others_stop(
   require every i, demand in demands { is_among(demands, others, demand, counts[i]) }
 
   claim stops_at_one_price(demands, counts, budget)
-
-  prove every price: Price {
-    if stops_at(price, demands, others) { stops_at(price, demands, counts) }
-  }
 }

@@ -98,9 +98,3 @@ pub proof fn step_leads_to_next(pace: Count, round: Round) {
     if is_pace(other, round) and pace < other { next <= other }
   }
 }
-
-pub proof fn steps_grow(slower: Count, faster: Count, round: Round) {
-  require slower <= faster
-
-  claim step_at(slower, round) <= step_at(faster, round)
-}

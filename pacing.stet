@@ -32,6 +32,8 @@ pub fn choose_paces(
   levels = grouping.levels_within(ideal)
   if round == 1 {
     counts = grouping.paces_at(levels)
+
+    // The shares are even, and they still stop at the price that the search found.
     proof alike.levels_are_even(grouping, demands, levels, counts, round)
     proof alike.sharing_keeps_the_price(grouping, demands, ideal, levels, counts, budget)
     return counts

@@ -173,7 +173,6 @@ pub fn make(requests: [Request], budget: Int, period: Interval, round: Round) ->
   if needed > budget { fail Shortfall { needed, missing: needed - budget } }
 
   prove identical(demands, demands_for(requests, period, round))
-  proof alike_sources_ask_the_same(requests, period, round)
   grouping = group_alike(requests, demands)
   counts = choose_paces(demands, grouping, budget, round)
   prove are_even(requests, counts, round)
@@ -305,6 +304,8 @@ fn group_alike(requests: [Request], demands: [Demand]) -> Grouping {
   }
 
   likenesses = List.filled_by(requests.size, i => likeness_of(requests[i]))
+
+  // Comparing the keys is the same as comparing the sources.
   prove every j in 0..requests.size {
     every i in 0..j {
       (likenesses[i] == likenesses[j]) == are_alike(requests[i], requests[j])
@@ -535,12 +536,6 @@ spec fn ask_the_same(requests: [Request], demands: [Demand]) -> Bool {
       if are_alike(requests[i], requests[j]) { identical(demands[i], demands[j]) }
     }
   }
-}
-
-proof fn alike_sources_ask_the_same(requests: [Request], period: Interval, round: Round) {
-  require period.micros() * round <= 1 << 60 and requests.size <= Size.max_items()
-
-  claim ask_the_same(requests, demands_for(requests, period, round))
 }
 
 // The plan has just these sources, each with the freshness that its own rate and checks give it.

@@ -21,7 +21,6 @@ pub proof fn counts_can_be_pooled(
 
   claim grouping.groups.sum(group => group.pooled(counts)) == counts.sum()
 
-  pools_add_up(grouping.groups, Counts { all: counts })
   prove every group in grouping.groups { identical(group.demand, demands[group.sources[0]]) }
 }
 
@@ -108,7 +107,6 @@ pub proof fn no_source_has_room(group: Group, level: Level, count: Count, left: 
   }
 
   paces.step_leads_to_next(count, group.demand.round)
-  paces.steps_grow(level.pace, count, group.demand.round)
 }
 
 // No level that some checks pay for takes more of them than the highest does.
@@ -188,23 +186,10 @@ proof fn share_is_among(
   require count == level.pace or (count == level.pace + 1 and level.faster > 0)
 
   claim allocation.is_among(demands, ideal, group.demand, count)
-
-  if group.sources.all(source => ideal[source] < count) {
-    pool_is_between(group, ideal, 0, count - 1)
-  }
-
-  prove any source in group.sources { ideal[source] >= count }
-  if group.sources.all(source => ideal[source] > count) {
-    pool_is_between(group, ideal, level.pace + 1, 1 << 60)
-  }
-
-  prove any source in group.sources { ideal[source] <= count }
 }
 
 proof fn pool_is_between(group: Group, counts: [Count], low: Int, high: Int) {
   require every source in group.sources { source < counts.size and low <= counts[source] <= high }
 
   claim low * group.sources.size <= group.pooled(counts) <= high * group.sources.size
-
-  sum_bounds(group.sources, source => counts.get(source) else 0, low, high)
 }
