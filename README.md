@@ -133,5 +133,5 @@ The proofs assume that memory doesn't run out, and that the search for an estima
 - The default settings, which `Problem` a rejected call gives, and its message.
 - That `plan.shares` is in the same order as `plan.overridden_min_gaps`.
 - The example above, including with empty plans and late checks.
-- That a program in a project of its own can be released. Its release proves some of the package's claims again, which takes about a minute the first time. test/callers.sh releases one such program, and slow/all_callers.sh releases the example and several more. Run that too after you change or prune a proof.
+- That a program in a project of its own can be released. Adding the package and releasing the program prove some of its claims again, which takes over a minute the first time. test/callers.sh only adds the package to such a project and runs it. **The releases are in slow/all_callers.sh, which `stet test` doesn't run,** so run it after you change the code or prune a proof: `STET_CACHE=$(mktemp -d) sh slow/all_callers.sh`. A cache can hide a failure.
 - That checks are staggered, and whole checks in the same way from one release to the next.

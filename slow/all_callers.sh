@@ -1,8 +1,12 @@
 #!/bin/sh
 # Releases each kind of caller in a project of its own. Which of the package's claims a release has
-# to prove depends on what the caller uses. Run this from the project's top after changing a proof.
+# to prove depends on what the caller uses. Run this from the project's top after changing the code
+# or a proof, with STET_CACHE set to an empty folder, since a cache can hide a failure.
 set -e
 . test/helpers/outside.sh
+
+smallest_caller | release_outside
+test "$("$released")" = 10
 
 # README.md's example is its first block of code.
 sed '1,/^```stet$/d; /^```$/,$d' README.md | release_outside
@@ -39,5 +43,5 @@ END
 test "$("$released")" = 32
 
 # A caller may ask for all of the package's claims, too.
-cd "$outside/app"
+cd "$app"
 stet prove deps

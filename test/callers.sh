@@ -1,17 +1,10 @@
 #!/bin/sh
-# Releases a caller in a project of its own, which adds this package as README.md says. That proves
-# the package's claims afresh, without proofs/found/, so it can fail where our own proofs pass.
+# Adds this package to a project of its own, and runs a caller there. Adding it proves its guards
+# afresh, without proofs/found/, so that can fail where our own proofs pass. A release takes over a
+# minute with an empty cache, so those are in slow/all_callers.sh.
 set -e
 . test/helpers/outside.sh
 
-release_outside <<'END'
-import polling/freshness { Planner }
-
-fn main() {
-  var planner = Planner.new()
-  planner.add("news")
-  Console.print("{planner.plan(10, 1h, Moment.epoch()).checks().size}")
-}
-END
-
-test "$("$released")" = 10
+smallest_caller | make_outside
+cd "$app"
+test "$(stet run)" = 10

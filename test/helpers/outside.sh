@@ -2,10 +2,12 @@
 package=$PWD
 outside=$(mktemp -d)
 trap 'rm -rf "$outside"' EXIT
-released=$outside/app/out/app
+app=$outside/app
+released=$app/out/app
 
-# Releases the program on standard input as $released, in a new project outside this one.
-release_outside() (
+# Makes $app, a new project outside this one. It adds this package as README.md says, and has the
+# program on standard input.
+make_outside() (
   cd "$outside"
   cat > main.stet
   rm -rf app
@@ -14,5 +16,24 @@ release_outside() (
   stet add "$package" polling/freshness
   mv ../main.stet src/main.stet
   stet check --fix
+)
+
+# Does that, and releases the program as $released.
+release_outside() (
+  make_outside
+  cd "$app"
   stet release -o out/app
 )
+
+# A program that prints 10.
+smallest_caller() {
+  cat <<'END'
+import polling/freshness { Planner }
+
+fn main() {
+  var planner = Planner.new()
+  planner.add("news")
+  Console.print("{planner.plan(10, 1h, Moment.epoch()).checks().size}")
+}
+END
+}
