@@ -1,7 +1,7 @@
 # Notes
 
 ## Open questions about the spec
-None.
+- Should even paces win where they cost freshness? In a round above 1, they can't always add up to the checks that uneven ones would. If promises leave two alike, very fast sources 5 checks in a round of 8, they get 2 each and one is unspent. That's a freshness of 0.0042, where 4 and 1 would give 0.0052. For now they do win, since rule 12 is for every round, and rule 4 allows the loss.
 
 ## Rules that must always hold
 1. However long the round, no period has more checks than my budget, nor has any stretch of that length while a plan repeats.
@@ -31,7 +31,6 @@ None.
 - A budget may be 0. A period, a maximum gap, a minimum gap, a starting interval and a half-life must be longer than 0s.
 - Sources with whole checks are staggered by a hash of their ids, and turns are spread evenly through the period. So checks of different sources may fall close together, or at the same moment.
 - Where checks gain the same for sources that aren't alike, the earlier source takes all that it can, and shares them only with those like it.
-- In a round above 1, even paces can't always add up to the checks that uneven ones would. Rule 12 still holds, even if uneven paces would be fresher, and so does rule 4.
 - The same calls in the same order give the same plan, even where sources are tied.
 
 The owner has settled these, and wants them as they are:

@@ -70,7 +70,7 @@ Bad input fails with a `Problem`. The package reads no clock and saves nothing. 
 - **Estimates** are the most probable rate under a Poisson model, where a check that finds a change may hide several. A new source starts at one change per `starting_interval`, which a few observations outweigh.
 - **Observations fade** by half in each `half_life`. An abandoned source's estimate drifts back to the starting one, and it's tried again only if that earns it a check. No check is spent just to learn, so on a tight budget a source may never be checked at all, unless it has a promise.
 - **A source's pace** is no checks, a whole number in every period, or a turn every 2, 4, 8... periods, up to the round. While a plan repeats, no stretch of time one period long holds more checks than the budget, wherever it starts. One that straddles a change of plan can hold more.
-- **Sources that are alike share their checks evenly.** Those with exactly the same weight, estimate, promise and minimum gap get the same pace or two neighboring ones, and the faster goes to the earlier sources in `plan.shares`.
+- **Sources that are alike share their checks evenly.** Those with exactly the same weight, estimate, promise and minimum gap get the same pace or two neighboring ones, and the faster goes to the earlier sources in `plan.shares`. In a round above 1, that can leave a few checks unspent that uneven paces would have used.
 - **A promise costs its slowest allowed pace.** A promised source takes turns only if they're at most half its maximum gap apart, since the next plan may move its turn. A turn every 8 periods costs an eighth of a check. The costs are added exactly, and rounded up once.
 - **A new plan takes over at the end of a round.** A promise that both plans make holds across the change, whatever happened to the budget, the round, the weights, the estimates or the other sources. It holds if the period changes too, **unless either plan has that source taking turns**. It doesn't if you switch in the middle of a round, as a program does if it restarts and begins a new round at once.
 - **Paces come in steps,** so a round above 1 may fall short of the best choice. **On a small budget the loss can be large:** a budget of 3 gave a freshness of 0.39 where 0.44 was possible, and a loss of 0.11 has been seen with a budget under 10. Up to rounding, the plan is at least as fresh as the best with one check fewer per period, and as the plan with a round of 1. It leaves no room for a source with weight to move up to its next pace. All of that counts only the paces that each source may have.

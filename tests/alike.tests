@@ -45,6 +45,12 @@ test "a tie between sources that aren't alike goes wholly to the earlier" {
   expect counts(planner.plan(9, day, start)) == [9, 0]
 }
 
+test "alike sources stay even, though uneven paces could use a check that's left" {
+  var planner = alike(2, 1m)
+  for gap in [16h, 8h] { planner.add("every {gap}", 0.0, max_gap: gap) }
+  expect counts(planner.plan(1, 1h, start, round: 8)) == [2, 2, 1, 2]
+}
+
 fn next_pace(checks: Int, round: Int) -> Int {
   if checks == 0 { 1 } else if checks < round { checks * 2 } else { checks + round }
 }
