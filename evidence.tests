@@ -151,7 +151,11 @@ fn log_posterior(history: [Seen], usual: F64, half_life: F64, rate: F64) -> F64 
   total
 }
 
-test "it agrees with a plain version" (history: List<Seen>, usual: Minutes, half_life: Minutes) {
+test "the estimate agrees with a plain version that keeps every gap" (
+  history: List<Seen>,
+  usual: Minutes,
+  half_life: Minutes,
+) {
   var evidence = Evidence.new()
   for seen in history {
     evidence.add(seen.minutes * 1m, seen.has_changed, half_life * 1h)

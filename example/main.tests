@@ -5,7 +5,7 @@ with Console = FakeStdout.new()
 const readme: Str = embed "../README.md"
 const source: Str = embed "main.stet"
 
-test "README.md shows this program" {
+test "README.md shows the loop that follows plans" {
   (_, after_imports) = source.cut_text("\n\n")
   expect after_imports is some(code) and readme.contains("\n\n{code}```")
 }

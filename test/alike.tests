@@ -28,7 +28,7 @@ test "fast sources all take turns, though whole checks for a few would be as fre
   expect counts(plan) == List.filled(60, 4) + List.filled(40, 2)
 }
 
-test "so do daily sources in a very long round" {
+test "daily sources all take turns in a very long round" {
   plan = alike(2000, day).plan(1, 1h, start, round: 4096)
   expect counts(plan) == List.filled(48, 4) + List.filled(1952, 2)
 }

@@ -140,7 +140,7 @@ test "paces beat a smaller budget's best and a round of 1, and leave no room" (
 }
 
 // A round of 1 is seldom the better plan, so this tries many more cases than are generated.
-test "so do the paces of a few sources on a tight budget" {
+test "on a tight budget, paces beat a smaller budget's best and a round of 1, and leave no room" {
   has_min_gaps = each(false, true)
   var rng = random.new(7)
   for _ in 0..1500 {
@@ -156,9 +156,9 @@ test "so do the paces of a few sources on a tight budget" {
   }
 }
 
-// Sharing checks evenly mustn't cost any freshness. Half of these change at every check, which is
-// often so fast that their gains tie.
-test "so do the paces of sources that are alike" {
+// Even paces can cost a little freshness in a round above 1, but they have to stay within these
+// bounds. Half of these sources change at every check, which is often so fast that their gains tie.
+test "alike sources' paces beat a smaller budget's best and a round of 1, and leave no room" {
   var rng = random.new(11)
   for _ in 0..1500 {
     kinds = List.filled_by(1 + rng.below(4), _ => {

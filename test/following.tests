@@ -148,7 +148,7 @@ test "budgets and promises are kept as rounds change" (gaps: [Gap?; 8], changes:
   follow_rounds(gaps, changes.map(change => (change, [none; 8])))
 }
 
-test "so are minimum gaps, which may be different in each round" (
+test "budgets, promises and minimum gaps are kept as rounds and minimum gaps change" (
   gaps: [Gap?; 8],
   changes: List<(Change, [Micros?; 8])>,
 ) {
