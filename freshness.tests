@@ -1,5 +1,4 @@
-const day = 24h
-const start = Moment.from_seconds(1_800_000_000)
+import ./test/helpers/planning { counts, day, start }
 
 // Checks a source every hour, starting at `start`, and returns the time of the last check.
 fn Planner.watch(edit self, id: Str, hours: Int, changes_every: Int) -> Moment {
@@ -142,8 +141,6 @@ test "an estimate is in proportion to its span, even one that's zero or negative
   millis = each(-1500, 0, 1, 1500)
   expect planner.changes_per("news", millis * 1ms, start).is_near(F64(millis) / 1000.0, 1e-9)
 }
-
-fn counts(plan: Plan) -> List<Int> { plan.shares.map((_, share) => share.checks()) }
 
 test "a plan reports each source's checks and freshness, and their weighted mean" {
   var planner = Planner.new()

@@ -1,52 +1,42 @@
 // How sources that are alike are treated, through the package's public names alone.
-import freshness { Plan, Planner, Shortfall }
+import freshness { Planner, Shortfall }
 import random
-
-const day = 24h
-const start = Moment.from_seconds(1_800_000_000)
-
-fn alike(size: Int, starting_interval: Duration) -> Planner {
-  var planner = Planner.new(starting_interval)
-  for n in 0..size { planner.add("{n}") }
-  planner
-}
-
-fn counts(plan: Plan) -> List<Int> { plan.shares.map((_, share) => share.checks()) }
+import ./helpers/planning { alike, counts, day, has_freshness, start }
 
 test "fast sources all get checks if there are enough to go around" {
-  plan = alike(100, 10m).plan(200, day, start)
+  plan = alike(100, starting_interval: 10m).plan(200, day, start)
   expect counts(plan) == List.filled(100, 2)
-  expect plan.freshness is some(mean) and mean.is_near(0.0139, 5e-5)
+  expect has_freshness(plan, 0.0139)
 }
 
 test "a check that's left over goes to the earliest source" {
-  expect counts(alike(4, 1m).plan(9, day, start)) == [3, 2, 2, 2]
+  expect counts(alike(4, starting_interval: 1m).plan(9, day, start)) == [3, 2, 2, 2]
 }
 
 test "fast sources all take turns, though whole checks for a few would be as fresh" {
-  plan = alike(100, 1m).plan(10, 1h, start, round: 32)
+  plan = alike(100, starting_interval: 1m).plan(10, 1h, start, round: 32)
   expect counts(plan) == List.filled(60, 4) + List.filled(40, 2)
 }
 
 test "daily sources all take turns in a very long round" {
-  plan = alike(2000, day).plan(1, 1h, start, round: 4096)
+  plan = alike(2000).plan(1, 1h, start, round: 4096)
   expect counts(plan) == List.filled(48, 4) + List.filled(1952, 2)
 }
 
 test "alike sources share their checks, whatever others come between them" {
-  var planner = alike(6, 1m)
+  var planner = alike(6, starting_interval: 1m)
   for id in ["1", "4"] { planner.set_weight(id, 0.5) }
   expect counts(planner.plan(9, day, start)) == [3, 0, 2, 2, 0, 2]
 }
 
 test "a tie between sources that aren't alike goes wholly to the earlier" {
-  var planner = alike(2, 1m)
+  var planner = alike(2, starting_interval: 1m)
   planner.set_min_gap(each("0", "1"), 1s)
   expect counts(planner.plan(9, day, start)) == [9, 0]
 }
 
 test "alike sources stay even, though uneven paces could use a check that's left" {
-  var planner = alike(2, 1m)
+  var planner = alike(2, starting_interval: 1m)
   for gap in [16h, 8h] { planner.add("every {gap}", 0.0, max_gap: gap) }
   expect counts(planner.plan(1, 1h, start, round: 8)) == [2, 2, 1, 2]
 }

@@ -1,8 +1,7 @@
 // Judges the freshness of plans with rounds, through the package's public names alone.
 import freshness { Plan, Planner, Shortfall }
 import random
-
-const start = Moment.from_seconds(1_800_000_000)
+import ./helpers/planning { start }
 
 // A source as the exhaustive search sees it. Its changes and its checks are for a whole round.
 data Known { weight: F64, changes: F64, least: Int, most: Int? }

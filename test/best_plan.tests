@@ -1,9 +1,7 @@
 // Judges whole plans by the spec's own measure, through the package's public names alone.
 import freshness { Planner }
 import random
-
-const day = 24h
-const start = Moment.from_seconds(1_800_000_000)
+import ./helpers/planning { day, start }
 
 type Small = Int where 0 <= it <= 12
 type Hours = Int where 6 <= it <= 30

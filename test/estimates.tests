@@ -1,9 +1,7 @@
 // Compares a Planner's estimates with a plain version that keeps every observation, whatever the
 // caller's settings and edits. It uses the package's public names alone.
 import freshness { Planner }
-
-const day = 24h
-const start = Moment.from_seconds(1_800_000_000)
+import ./helpers/planning { day, start }
 
 data Gap { length: Duration, has_changed: Bool }
 

@@ -1,11 +1,6 @@
 // Follows plans as a user would, through the package's public names alone.
 import freshness { Plan, Planner, Shortfall }
-
-const start = Moment.from_seconds(1_800_000_000)
-
-fn offsets_of(plan: Plan, id: Str) -> List<Duration> {
-  plan.checks().filter(check => check.id == id).map(check => check.offset)
-}
+import ./helpers/planning { gaps_of, offsets_of, start }
 
 test "checks are listed in order, evenly spaced and staggered" {
   var planner = Planner.new()
@@ -44,11 +39,8 @@ fn expect_even_spacing(plan: Plan) {
   for id, share in plan.shares {
     offsets = offsets_of(plan, id)
     expect offsets.size == share.checks()
-    for i, offset in offsets {
-      next = offsets.get(i + 1) else (offsets[0] + plan.round_length)
-      expect 0s <= offset < plan.round_length
-      expect (next - offset - plan.round_length / offsets.size) is 0us | 1us
-    }
+    for offset in offsets { expect 0s <= offset < plan.round_length }
+    for gap in gaps_of(plan, id) { expect (gap - plan.round_length / offsets.size) is 0us | 1us }
   }
 }
 
@@ -129,14 +121,8 @@ data Change {
   period: (Few, Tiny),
 }
 
-fn has_checks_closer(plan: Plan, id: Str, gap: Duration) -> Bool {
-  offsets = offsets_of(plan, id)
-  for i, offset in offsets {
-    next = offsets.get(i + 1) else (offsets[0] + plan.round_length)
-    if next - offset < gap { return true }
-  }
-
-  false
+fn has_checks_closer(plan: Plan, id: Str, min_gap: Duration) -> Bool {
+  gaps_of(plan, id).any(gap => gap < min_gap)
 }
 
 // Only a promise brings checks closer than the minimum gap, and then it gets just what it costs.

@@ -1,18 +1,11 @@
 // Worked cases of minimum gaps, through the package's public names alone.
-import freshness { Plan, Planner, Problem, Shortfall }
-
-const start = Moment.from_seconds(1_800_000_000)
+import freshness { Planner, Problem, Shortfall }
+import ./helpers/planning { counts, has_freshness, start }
 
 fn only(min_gap: Duration?, max_gap: Duration? = none) -> Planner {
   var planner = Planner.new()
   planner.add("a", max_gap: max_gap, min_gap: min_gap)
   planner
-}
-
-fn counts(plan: Plan) -> List<Int> { plan.shares.map((_, share) => share.checks()) }
-
-fn has_freshness(plan: Plan, expected: F64) -> Bool {
-  plan.freshness is some(mean) and mean.is_near(expected, 5e-5)
 }
 
 test "the checks that a minimum gap saves go to the other sources" {

@@ -1,28 +1,8 @@
 // Worked cases of plans that span several periods, through the package's public names alone.
-import freshness { Plan, Planner, Problem, Shortfall }
+import freshness { Planner, Problem, Shortfall }
+import ./helpers/planning { alike, counts, gaps_of, has_freshness, start }
 
-const start = Moment.from_seconds(1_800_000_000)
 const week = 7 * 24h
-
-fn alike(size: Int, weight: F64 = 1.0, max_gap: Duration? = none) -> Planner {
-  var planner = Planner.new()
-  for n in 0..size { planner.add("{n}", weight, max_gap) }
-  planner
-}
-
-fn counts(plan: Plan) -> List<Int> { plan.shares.map((_, share) => share.checks()) }
-
-fn has_freshness(plan: Plan, expected: F64) -> Bool {
-  plan.freshness is some(mean) and mean.is_near(expected, 5e-5)
-}
-
-// The times between a source's checks, including the one into the next round.
-fn gaps(plan: Plan, id: Str) -> List<Duration> {
-  offsets = plan.checks().filter(check => check.id == id).map(check => check.offset)
-  List.filled_by(offsets.size, i => {
-    (offsets.get(i + 1) else (offsets[0] + plan.round_length)) - offsets[i]
-  })
-}
 
 test "four sources share one check an hour" {
   plan = alike(4).plan(1, 1h, start, round: 4)
@@ -38,7 +18,7 @@ test "a hundred sources share ten checks in every stretch of an hour" {
   plan = alike(100).plan(10, 1h, start, round: 16)
   expect counts(plan) == List.filled(60, 2) + List.filled(40, 1)
   for id, share in plan.shares {
-    expect gaps(plan, id) == List.filled(share.checks(), 16h / share.checks())
+    expect gaps_of(plan, id) == List.filled(share.checks(), 16h / share.checks())
     expect share.freshness.is_near(if share.checks() == 2 { 0.8504 } else { 0.7299 }, 5e-5)
   }
 
@@ -56,7 +36,7 @@ test "heavier sources get faster paces" {
   for n, weight in [100.0, 10.0, 1.0, 1.0] { planner.add("{n}", weight) }
   plan = planner.plan(3, 1h, start, round: 4)
   expect counts(plan) == [8, 2, 1, 1]
-  for n, gap in [30m, 2h, 4h, 4h] { expect gaps(plan, "{n}") == List.filled(4h / gap, gap) }
+  for n, gap in [30m, 2h, 4h, 4h] { expect gaps_of(plan, "{n}") == List.filled(4h / gap, gap) }
   expect has_freshness(plan, 0.9857)
 }
 
@@ -65,7 +45,7 @@ test "weekly promises cost less in a longer round" {
   expect planner.plan(1, 1h, start, round: 128) fails Shortfall { needed: 2, missing: 1 }
   plan = planner.plan(2, 1h, start, round: 128)
   expect plan.checks().size == 200
-  for id, _ in plan.shares { expect gaps(plan, id) == [64h, 64h] }
+  for id, _ in plan.shares { expect gaps_of(plan, id) == [64h, 64h] }
   expect planner.plan(2, 1h, start, round: 16) fails Shortfall { needed: 7, missing: 5 }
   expect planner.plan(2, 1h, start, round: 1) fails Shortfall { needed: 100, missing: 98 }
 }
