@@ -1,6 +1,7 @@
 // How sources that are alike are treated, through the package's public names alone.
 import freshness { Planner, Shortfall }
 import random
+import ./helpers/models { next_pace }
 import ./helpers/planning { alike, counts, day, has_freshness, start }
 
 test "fast sources all get checks if there are enough to go around" {
@@ -39,10 +40,6 @@ test "alike sources stay even, though uneven paces could use a check that's left
   var planner = alike(2, starting_interval: 1m)
   for gap in [16h, 8h] { planner.add("every {gap}", 0.0, max_gap: gap) }
   expect counts(planner.plan(1, 1h, start, round: 8)) == [2, 2, 1, 2]
-}
-
-fn next_pace(checks: Int, round: Int) -> Int {
-  if checks == 0 { 1 } else if checks < round { checks * 2 } else { checks + round }
 }
 
 // What the sources of one kind are all given. Each is seen to change this many times in a row.

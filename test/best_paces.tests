@@ -1,22 +1,8 @@
 // Judges the freshness of plans with rounds, through the package's public names alone.
-import freshness { Plan, Planner, Shortfall }
+import freshness { Planner, Shortfall }
 import random
+import ./helpers/models { Feed, Known, next_pace }
 import ./helpers/planning { start }
-
-// A source as the exhaustive search sees it. Its changes and its checks are for a whole round.
-data Known { weight: F64, changes: F64, least: Int, most: Int? }
-
-fn Known.value(self, checks: Int) -> F64 {
-  if checks == 0 { return 0.0 }
-  x = @changes / F64(checks)
-  @weight * -(-x).expm1() / x
-}
-
-fn Known.may_have(self, checks: Int) -> Bool { @least <= checks <= (@most else checks) }
-
-fn next_pace(checks: Int, round: Int) -> Int {
-  if checks == 0 { 1 } else if checks < round { checks * 2 } else { checks + round }
-}
 
 // The slowest pace that an hourly plan may give a source with this promise.
 fn slowest_pace(max_gap: Duration?, round: Int) -> Int {
@@ -176,17 +162,6 @@ test "alike sources' paces beat a smaller budget's best and a round of 1, and le
     drawn = List.filled_by(2 + rng.below(9), _ => all_kinds[rng.below(all_kinds.size)])
     expect_good_paces(drawn, rng.below(7), 1 << rng.below(5), 1m * (1 << rng.below(10)))
   }
-}
-
-// A feed that changes at random moments. It counts the hours for which its copy was current.
-type Feed { per_hour: F64, last_check: Moment? = none, fresh_hours: F64 = 0.0 }
-
-fn Feed.check(edit self, at: Moment, edit rng: random.Rng) -> Bool {
-  hours = (at - (@last_check else at)).float_seconds() / 3600.0
-  first_change = -(1.0 - rng.float()).ln() / @per_hour
-  @fresh_hours += min(first_change, hours)
-  @last_check = at
-  first_change < hours
 }
 
 // Follows a new plan in each round for 64 days, and returns how fresh 300 feeds really were.

@@ -1,6 +1,7 @@
 // Judges whole plans by the spec's own measure, through the package's public names alone.
 import freshness { Planner }
 import random
+import ./helpers/models { Feed, Known, fewest_checks }
 import ./helpers/planning { day, start }
 
 type Small = Int where 0 <= it <= 12
@@ -17,22 +18,12 @@ table Scale | hour: Duration {
 type PeriodHours = Int where 1 <= it <= 48
 data Timing { scale: Scale, period: PeriodHours }
 
-// A source as the exhaustive search sees it.
-data Known { weight: F64, max_gap: Duration?, changes_per_period: F64 }
-
-fn Known.value(self, checks: Int) -> F64 {
-  if checks == 0 { return 0.0 }
-  x = @changes_per_period / F64(checks)
-  @weight * -(-x).expm1() / x
-}
-
 // Tries every way of giving out up to `budget` checks a period that keeps the promises.
-fn best_value(sources: [Known], budget: Int, period: Duration) -> F64 {
+fn best_value(sources: [Known], budget: Int) -> F64 {
   first = sources.first() else return 0.0
   var best = -F64.infinity()
-  for checks in 0..=budget {
-    if first.max_gap is some(gap) and gap * checks < period { continue }
-    best = max(best, first.value(checks) + best_value(sources[1..], budget - checks, period))
+  for checks in first.least..=budget {
+    best = max(best, first.value(checks) + best_value(sources[1..], budget - checks))
   }
 
   best
@@ -61,8 +52,8 @@ test "no plan that keeps the promises is fresher" (
   for n, one in drawn {
     source = Known {
       weight: F64(one.weight),
-      max_gap: one.max_gap.map(hours => hour * hours),
-      changes_per_period: planner.changes_per("{n}", period, start),
+      changes: planner.changes_per("{n}", period, start),
+      least: one.max_gap.map(hours => fewest_checks(hour * hours, period)) else 0,
     }
 
     own_value = source.value(plan.checks().count(check => check.id == "{n}"))
@@ -71,7 +62,7 @@ test "no plan that keeps the promises is fresher" (
     sources.push(source)
   }
 
-  expect value.is_near(best_value(sources, budget, period), 1e-9)
+  expect value.is_near(best_value(sources, budget), 1e-9)
   expect (plan.freshness is none) == drawn.all(one => one.weight == 0)
   if plan.freshness is some(mean) {
     expect (mean * F64(drawn.sum(one => one.weight))).is_near(value, 1e-9)
@@ -92,8 +83,9 @@ test "moving checks between two sources of a large plan makes it no fresher" {
       planner.observe("{n}", start - gap * (20 - i), rng.chance(0.5))
     }
 
-    changes_per_period = planner.changes_per("{n}", period, start)
-    sources.push(Known { weight, max_gap, changes_per_period })
+    changes = planner.changes_per("{n}", period, start)
+    least = max_gap.map(promised => fewest_checks(promised, period)) else 0
+    sources.push(Known { weight, changes, least })
   }
 
   plan = planner.plan(budget, period, start)
@@ -111,7 +103,7 @@ test "moving checks between two sources of a large plan makes it no fresher" {
   for from, giver in sources {
     moved = 1 + counts[from] / 100
     left = counts[from] - moved
-    if left < 0 or (giver.max_gap is some(gap) and gap * left < period) { continue }
+    if not giver.may_have(left) { continue }
     lost = giver.value(counts[from]) - giver.value(left)
     for to, taker in sources {
       gained = taker.value(counts[to] + moved) - taker.value(counts[to])
@@ -134,22 +126,11 @@ test "a plan's freshness is a share of time at the ends of every range" {
   expect plan.shares.all((_, share) => 0.0 <= share.freshness <= 1.0)
 }
 
-// A source that changes at random moments. It counts the hours for which its copy was current.
-type Simulated { per_hour: F64, last_check: Moment, fresh_hours: F64 }
-
-fn Simulated.check(edit self, at: Moment, edit rng: random.Rng) -> Bool {
-  hours = (at - @last_check).float_seconds() / 3600.0
-  first_change = -(1.0 - rng.float()).ln() / @per_hour
-  @fresh_hours += min(first_change, hours)
-  @last_check = at
-  first_change < hours
-}
-
 test "after learning, the expected freshness is what a user really gets" {
-  var planner = Planner.new(), rng = random.new(3), world = Map<Text, Simulated>()
+  var planner = Planner.new(), rng = random.new(3), world = Map<Text, Feed>()
   for n in 0..20 {
     planner.add("{n}")
-    world["{n}"] = Simulated { per_hour: 0.01 * 1.25.powi(n), last_check: start, fresh_hours: 0.0 }
+    world["{n}"] = Feed { per_hour: 0.01 * 1.25.powi(n), last_check: start }
   }
 
   days = 200

@@ -1,5 +1,6 @@
 // Follows plans as a user would, through the package's public names alone.
 import freshness { Plan, Planner, Shortfall }
+import ./helpers/models { fewest_checks }
 import ./helpers/planning { gaps_of, offsets_of, start }
 
 test "checks are listed in order, evenly spaced and staggered" {
@@ -28,12 +29,6 @@ type Step =
 
 // A promise, and when the source's wait for its next check began.
 data Promise { max_gap: Duration, waiting_since: Moment }
-
-fn fewest_checks(max_gap: Duration, period: Duration) -> Int {
-  var checks = 1
-  while max_gap * checks < period { checks += 1 }
-  checks
-}
 
 fn expect_even_spacing(plan: Plan) {
   for id, share in plan.shares {
