@@ -120,6 +120,18 @@ test "a bad call is rejected, and changes nothing" {
   expect planner == before
 }
 
+test "a call with several things wrong is refused for one of them" {
+  var planner = Planner.new()
+  planner.add("a")
+  expect planner.add("a", -1.0, 0s, 0s) fails :duplicate_source("a")
+  expect planner.add("b", -1.0, 0s, 0s) fails :bad_weight("b")
+  expect planner.add("b", 1.0, 0s, 0s) fails :bad_max_gap("b")
+  expect planner.set_weight("b", -1.0) fails :unknown_source("b")
+  expect planner.plan(-1, 0s, start, round: 3) fails Problem.bad_budget
+  expect planner.plan(1, 0s, start, round: 3) fails Problem.bad_period
+  expect Planner.new(0s, 0s) fails :bad_starting_interval
+}
+
 test "a refusal says what was wrong, and with which source" {
   expect "{Problem.unknown_source("a")}" == "there's no source called a"
   expect "{Problem.duplicate_source("a")}" == "there's already a source called a"
@@ -174,6 +186,14 @@ test "the same calls give the same plan, even where sources are tied" {
   first = tied_sources().plan(40, day, start)
   second = tied_sources().plan(40, day, start)
   expect first.checks().size == 40 and first.checks() == second.checks()
+}
+
+test "the last source takes a removed one's place, and ties go by that order" {
+  var planner = Planner.new()
+  for id in ["a", "b", "c", "d"] { planner.add(id) }
+  planner.remove("a")
+  plan = planner.plan(4, day, start)
+  expect plan.shares.keys() == ["d", "b", "c"] and counts(plan) == [2, 1, 1]
 }
 
 test "however light a source is, it gets the checks that no other can use" {

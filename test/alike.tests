@@ -30,6 +30,13 @@ test "alike sources share their checks, whatever others come between them" {
   expect counts(planner.plan(9, day, start)) == [3, 0, 2, 2, 0, 2]
 }
 
+test "a first observation leaves a source like the others" {
+  var planner = Planner.new(starting_interval: 1m)
+  for id in ["a", "b", "c"] { planner.add(id) }
+  planner.observe("b", start, true)
+  expect counts(planner.plan(7, day, start)) == [3, 2, 2]
+}
+
 test "a tie between sources that aren't alike goes wholly to the earlier" {
   var planner = alike(2, starting_interval: 1m)
   planner.set_min_gap(each("0", "1"), 1s)

@@ -1,6 +1,6 @@
 // Worked cases of minimum gaps, through the package's public names alone.
 import freshness { Planner, Problem, Shortfall }
-import ./helpers/planning { counts, has_freshness, start }
+import ./helpers/planning { alike, counts, has_freshness, start }
 
 fn only(min_gap: Duration?, max_gap: Duration? = none) -> Planner {
   var planner = Planner.new()
@@ -43,6 +43,16 @@ test "in a round, a minimum gap allows whole checks or turns" {
   for i in 1..checks {
     expect listed[i].offset - listed[i - 1].offset == 8h / checks
   }
+}
+
+test "alike sources take turns up to their minimum gaps, and the rest is unspent" {
+  planner = alike(3, min_gap: 2h)
+  tight = planner.plan(1, 1h, start, round: 8)
+  expect counts(tight) == [4, 2, 2] and tight.overridden_min_gaps.is_empty()
+
+  roomy = planner.plan(5, 1h, start, round: 8)
+  expect counts(roomy) == [4, 4, 4] and roomy.overridden_min_gaps.is_empty()
+  expect roomy.checks().size == 12
 }
 
 test "a minimum gap that's longer than the round leaves a source unchecked" {
@@ -152,6 +162,23 @@ test "a plan names each overridden source in order, and no other" {
 
   planner.set_max_gap("a", none)
   expect planner.plan(10, 1h, start, round: 8).overridden_min_gaps == ["b"]
+}
+
+test "after a removal, overridden sources are still in the order of the shares" {
+  var planner = Planner.new()
+  for id in ["a", "b", "c", "d"] { planner.add(id, max_gap: 20m, min_gap: 1h) }
+  planner.remove("b")
+  plan = planner.plan(9, 1h, start)
+  expect counts(plan) == [3, 3, 3]
+  expect plan.shares.keys() == ["a", "d", "c"] and plan.overridden_min_gaps == ["a", "d", "c"]
+}
+
+test "a promise overrides the minimum gap of a source with no weight" {
+  var planner = Planner.new()
+  planner.add("a", 0.0, max_gap: 20m, min_gap: 1h)
+  planner.add("b", 0.0, min_gap: 1h)
+  plan = planner.plan(10, 1h, start)
+  expect counts(plan) == [3, 0] and plan.overridden_min_gaps == ["a"] and plan.freshness is none
 }
 
 test "a minimum gap is overridden if even one gap is a microsecond short" {
