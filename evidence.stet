@@ -4,21 +4,21 @@
 // 1 - e^(-rate * t). The estimate is the rate that makes the observed gaps most probable, so a gap
 // that changed counts as one or more changes, and not as just one.
 
-// Gaps that changed are grouped by the exponent of their length and this many bits after it. The
-// gaps in a group differ by at most 1/16, and there are under 1,000 groups of all lengths.
-const group_bits = 4
+// Gaps that changed are put in buckets by the exponent of their length and this many bits after it.
+// The gaps in a bucket differ by at most 1/16, and there are under 1,000 buckets of all lengths.
+const bucket_bits = 4
 
-// A group is dropped once it has faded to this fraction of one observation.
+// A bucket is dropped once it has faded to this fraction of one observation.
 const negligible_weight = 1e-12
 
 // Gaps of nearly the same length, each of which held a change.
-type Group { key: u64, weight: F64, mean_seconds: F64 }
+type Bucket { key: u64, weight: F64, mean_seconds: F64 }
 
 // What has been seen of one source. A new observation has a weight of 1, which then fades.
 pub type Evidence {
   // For gaps with no change, the likelihood depends only on their total length.
   quiet_seconds: F64 = 0.0,
-  changed: List<Group> = [],
+  changed: List<Bucket> = [],
 }
 
 pub fn Evidence.new() -> Evidence { Evidence {} }
@@ -32,8 +32,8 @@ pub fn weight_left(age: Duration, half_life: Duration) -> F64 {
 pub fn Evidence.add(edit self, gap: Duration, has_changed: Bool, half_life: Duration) {
   kept = weight_left(gap, half_life)
   @quiet_seconds *= kept
-  for edit group in @changed { group.weight *= kept }
-  @changed.retain(group => group.weight >= negligible_weight)
+  for edit bucket in @changed { bucket.weight *= kept }
+  @changed.retain(bucket => bucket.weight >= negligible_weight)
 
   seconds = gap.float_seconds()
   if has_changed { @add_changed(seconds) } else { @quiet_seconds += seconds }
@@ -47,13 +47,13 @@ pub fn Evidence.with_gap(self, gap: Duration, has_changed: Bool, half_life: Dura
 }
 
 fn Evidence.add_changed(edit self, seconds: F64) {
-  key = seconds.bits() >> (52 - group_bits)
-  if @changed.find_where(group => group.key == key) is some(at) {
-    edit group = @changed[at]
-    group.weight += 1.0
-    group.mean_seconds += (seconds - group.mean_seconds) / group.weight
+  key = seconds.bits() >> (52 - bucket_bits)
+  if @changed.find_where(bucket => bucket.key == key) is some(at) {
+    edit bucket = @changed[at]
+    bucket.weight += 1.0
+    bucket.mean_seconds += (seconds - bucket.mean_seconds) / bucket.weight
   } else {
-    @changed.push(Group { key, weight: 1.0, mean_seconds: seconds })
+    @changed.push(Bucket { key, weight: 1.0, mean_seconds: seconds })
   }
 }
 
@@ -85,10 +85,10 @@ pub fn Evidence.rate(self, usual_interval: Duration, kept: F64) -> F64 {
 // its own derivative by the rate.
 fn Evidence.score(self, rate: F64, usual: F64, kept: F64) -> (F64, F64) {
   var score = -rate * @quiet_seconds, slope = -@quiet_seconds
-  for group in @changed {
-    (pull, pull_slope) = pull_of_change(rate * group.mean_seconds)
-    score += group.weight * pull
-    slope += group.weight * pull_slope * group.mean_seconds
+  for bucket in @changed {
+    (pull, pull_slope) = pull_of_change(rate * bucket.mean_seconds)
+    score += bucket.weight * pull
+    slope += bucket.weight * pull_slope * bucket.mean_seconds
   }
 
   prior = 1.0 / (1.0 + rate * usual)

@@ -66,7 +66,7 @@ test "memory doesn't keep gaps that have faded away" {
   expect evidence.changed.size < 5
 }
 
-test "grouping gaps of nearly the same length hardly changes the estimate" {
+test "putting gaps of nearly the same length in one bucket hardly changes the estimate" {
   // Where every check finds a change, the estimate depends most on the gaps' exact lengths.
   shortest = each(1024, 1100, 1500)
   longest = shortest + shortest / each(2, 3, 5, 9, 17, 33)

@@ -49,7 +49,7 @@ pub type Plan {
 }
   claim 0s < @period <= @round_length
   claim every id, share in @shares {
-    share.rhythm.period == @round_length.micros()
+    share.rhythm.round_length == @round_length.micros()
       and (share.rhythm.takes_turns(@period.micros()) or share.rhythm.phase == phase_of(id))
   }
 
@@ -180,14 +180,14 @@ pub fn make(requests: [Request], budget: Int, period: Interval, round: Round) ->
   round_length = period * round
   prove round_length.micros() == period.micros() * round
   wanted = List.filled_by(requests.size, i => Rhythm {
-    period: round_length.micros(),
+    round_length: round_length.micros(),
     checks: counts[i],
     phase: phase_of(requests[i].id),
   })
 
   rhythms = turns.arrange(wanted, period.micros(), round)
   prove every i, request in requests {
-    rhythms[i].period == round_length.micros()
+    rhythms[i].round_length == round_length.micros()
       and rhythms[i].checks == counts[i]
       and (rhythms[i].takes_turns(period.micros()) or rhythms[i].phase == phase_of(request.id))
   }
@@ -228,7 +228,7 @@ pub fn make(requests: [Request], budget: Int, period: Interval, round: Round) ->
 
     // This is what a Plan claims of its shares.
     invariant every id, share in shares {
-      share.rhythm.period == round_length.micros()
+      share.rhythm.round_length == round_length.micros()
         and (share.rhythm.takes_turns(period.micros()) or share.rhythm.phase == phase_of(id))
     }
 
@@ -645,7 +645,7 @@ pub proof fn no_source_is_checked_too_soon(plan: Plan, id: Str, min_gap: Interva
   prove every a in 0..rhythm.checks {
     every b in 0..rhythm.checks {
       (b <= a or rhythm.offset(b) - rhythm.offset(a) >= gap)
-        and rhythm.period + rhythm.offset(b) - rhythm.offset(a) >= gap
+        and rhythm.round_length + rhythm.offset(b) - rhythm.offset(a) >= gap
     }
   } by {
     spacing.checks_stay_apart(rhythm, gap, a, b)
@@ -664,7 +664,7 @@ pub proof fn an_override_is_real(plan: Plan, id: Str, min_gap: Interval) {
 
 proof fn faster_is_safe(rhythm: Rhythm, least: Count, max_gap: Span, period: Span, round: Round) {
   require paces.keeps(least, max_gap, period, round)
-  require rhythm.period == period * round and rhythm.checks >= least
+  require rhythm.round_length == period * round and rhythm.checks >= least
 
   claim rhythm.is_safe_for(max_gap, period)
 }

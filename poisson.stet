@@ -1,6 +1,6 @@
 // How fresh a copy stays if its source changes at random, and it's checked at even intervals.
 //
-// Throughout, `changes` is the number of changes that are expected in one period. It's above zero.
+// Throughout, `changes` is the number of changes that are expected in one round. It's above zero.
 
 // The share of time that the copy is current, in the long run.
 pub fn freshness(changes: F64, checks: Int) -> F64 {
@@ -9,7 +9,7 @@ pub fn freshness(changes: F64, checks: Int) -> F64 {
   if checks == 0 { 0.0 } else { fresh_share(changes / F64(checks)) }
 }
 
-// What the nth check of a period adds to the freshness. Each adds less than the one before.
+// What the nth check of a round adds to the freshness. Each adds less than the one before.
 //
 // Subtracting two freshnesses would leave mostly rounding error when they're close, so both forms
 // below have the subtraction worked out.

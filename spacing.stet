@@ -32,19 +32,18 @@ pub fn checks_needed(period: Span, max_gap: Span) -> Count {
   period.ceil_div(max_gap)
 }
 
-// One source's checks in one round. The rhythm's `period` is the whole round, after which it
-// repeats.
-pub data Rhythm { period: Span, checks: Count, phase: Phase } where checks <= period
+// One source's checks in one round, after which they repeat.
+pub data Rhythm { round_length: Span, checks: Count, phase: Phase } where checks <= round_length
 
 // How long after the round's start a check is due. The first check has an index of 0.
 pub fn Rhythm.offset(self, index: Int) -> Int {
   require 0 <= index < @checks
 
   claim never panics
-  claim 0 <= result < @period
+  claim 0 <= result < @round_length
 
-  shift = i128(@phase) * @period / whole_gap
-  Int((i128(index) * @period + shift) / @checks)
+  shift = i128(@phase) * @round_length / whole_gap
+  Int((i128(index) * @round_length + shift) / @checks)
 }
 
 // The time from a check to the next one, which after the last is the first of the next round.
@@ -54,7 +53,7 @@ pub spec fn Rhythm.gap_after(self, index: Int, next: Rhythm) -> Int {
   if index + 1 < @checks {
     @offset(index + 1) - @offset(index)
   } else {
-    @period + next.offset(0) - @offset(index)
+    @round_length + next.offset(0) - @offset(index)
   }
 }
 
@@ -63,24 +62,24 @@ pub proof fn gaps_are_even(rhythm: Rhythm, index: Int) {
   require 0 <= index < rhythm.checks
 
   spec gap = rhythm.gap_after(index, rhythm)
-  claim (gap - 1) * rhythm.checks < rhythm.period < (gap + 1) * rhythm.checks
+  claim (gap - 1) * rhythm.checks < rhythm.round_length < (gap + 1) * rhythm.checks
 }
 
 // Few enough checks are all at least `min_gap` apart, within a round and from one to the next.
 pub proof fn checks_stay_apart(rhythm: Rhythm, min_gap: Span, first: Int, second: Int) {
-  require rhythm.checks * min_gap <= rhythm.period
+  require rhythm.checks * min_gap <= rhythm.round_length
   require 0 <= first < rhythm.checks and 0 <= second < rhythm.checks
 
   spec apart = rhythm.offset(second) - rhythm.offset(first)
   claim if first < second { apart >= min_gap }
-  claim rhythm.period + apart >= min_gap
+  claim rhythm.round_length + apart >= min_gap
 }
 
 // If the checks from `first` on don't have `min_gap` each before the next round's first, then one
 // of their gaps is shorter than that.
 pub proof fn some_gap_is_short(rhythm: Rhythm, min_gap: Span, first: Int) {
   require 0 <= first < rhythm.checks
-  require rhythm.period + rhythm.offset(0) - rhythm.offset(first)
+  require rhythm.round_length + rhythm.offset(0) - rhythm.offset(first)
     < (rhythm.checks - first) * min_gap
   decreases rhythm.checks - first
 
@@ -89,7 +88,9 @@ pub proof fn some_gap_is_short(rhythm: Rhythm, min_gap: Span, first: Int) {
   if rhythm.gap_after(first, rhythm) >= min_gap { some_gap_is_short(rhythm, min_gap, first + 1) }
 }
 
-pub spec fn Rhythm.has_enough_for(self, max_gap: Span) -> Bool { @period <= @checks * max_gap }
+pub spec fn Rhythm.has_enough_for(self, max_gap: Span) -> Bool {
+  @round_length <= @checks * max_gap
+}
 
 // Enough checks keep every gap, including the one into another rhythm of the same source.
 pub proof fn gaps_are_kept(rhythm: Rhythm, next: Rhythm, max_gap: Span, index: Int) {
@@ -109,37 +110,31 @@ pub proof fn ends_keep_their_parts(rhythm: Rhythm, max_gap: Span) {
 
   spec first_part = rhythm.phase * max_gap / whole_gap
   claim rhythm.checks > 0 and rhythm.offset(0) <= first_part < max_gap
-  claim rhythm.period - rhythm.offset(rhythm.checks - 1) <= max_gap - first_part
+  claim rhythm.round_length - rhythm.offset(rhythm.checks - 1) <= max_gap - first_part
 
   spec rest = whole_gap - rhythm.phase
-  prove rest * rhythm.period <= rest * rhythm.checks * max_gap
+  prove rest * rhythm.round_length <= rest * rhythm.checks * max_gap
 }
 
-// The source is checked, but less than once in each of the plan's periods.
-pub spec fn Rhythm.takes_turns(self, plan_period: Int) -> Bool {
-  @checks > 0 and @checks * plan_period < @period
+// The source is checked, but less than once in each period.
+pub spec fn Rhythm.takes_turns(self, period: Int) -> Bool {
+  @checks > 0 and @checks * period < @round_length
 }
 
-pub spec fn Rhythm.is_safe_for(self, max_gap: Span, plan_period: Int) -> Bool {
-  @has_enough_for(max_gap) and (not @takes_turns(plan_period) or 2 * @period <= @checks * max_gap)
+pub spec fn Rhythm.is_safe_for(self, max_gap: Span, period: Int) -> Bool {
+  @has_enough_for(max_gap) and (not @takes_turns(period) or 2 * @round_length <= @checks * max_gap)
 }
 
 // If either rhythm takes turns, both have gaps of at most half the promise, so any phases keep it.
-pub proof fn turns_can_move(
-  rhythm: Rhythm,
-  next: Rhythm,
-  max_gap: Span,
-  plan_period: Int,
-  index: Int,
-) {
-  require rhythm.is_safe_for(max_gap, plan_period) and next.is_safe_for(max_gap, plan_period)
-  require rhythm.takes_turns(plan_period) or next.takes_turns(plan_period)
+pub proof fn turns_can_move(rhythm: Rhythm, next: Rhythm, max_gap: Span, period: Int, index: Int) {
+  require rhythm.is_safe_for(max_gap, period) and next.is_safe_for(max_gap, period)
+  require rhythm.takes_turns(period) or next.takes_turns(period)
   require 0 <= index < rhythm.checks
 
   claim 0 < rhythm.gap_after(index, next) <= max_gap
 
   // Turns are over a period apart, so whole checks in every period are close enough too.
-  prove 2 * plan_period <= max_gap
+  prove 2 * period <= max_gap
 
   // The wait after the last check, and the one before the next round's first, each take half.
   ends_keep_half(rhythm, max_gap)
@@ -147,22 +142,22 @@ pub proof fn turns_can_move(
 }
 
 proof fn ends_keep_half(rhythm: Rhythm, max_gap: Span) {
-  require 2 * rhythm.period <= rhythm.checks * max_gap
+  require 2 * rhythm.round_length <= rhythm.checks * max_gap
 
   claim rhythm.checks > 0 and 2 * rhythm.offset(0) < max_gap
-  claim 2 * (rhythm.period - rhythm.offset(rhythm.checks - 1)) <= max_gap + 1
+  claim 2 * (rhythm.round_length - rhythm.offset(rhythm.checks - 1)) <= max_gap + 1
 }
 
 // How many checks are due before this time, if the rhythm starts at 0 and keeps repeating.
 pub spec fn Rhythm.due_before(self, time: Int) -> Int {
   opaque
 
-  claim (result - 1) * @period < time * @checks - @shift() <= result * @period
+  claim (result - 1) * @round_length < time * @checks - @shift() <= result * @round_length
 
-  (time * @checks - @shift()).ceil_div(@period)
+  (time * @checks - @shift()).ceil_div(@round_length)
 }
 
-pub spec fn Rhythm.shift(self) -> Int { @phase * @period / whole_gap }
+pub spec fn Rhythm.shift(self) -> Int { @phase * @round_length / whole_gap }
 
 // How many checks are due in the stretch of time from `start` up to `start + span`.
 pub spec fn Rhythm.due_in(self, start: Int, span: Int) -> Int {
@@ -171,14 +166,14 @@ pub spec fn Rhythm.due_in(self, start: Int, span: Int) -> Int {
 
 // A span that's a whole number of gaps holds that many checks, wherever it starts.
 pub proof fn checks_come_round(rhythm: Rhythm, start: Int, span: Int, gaps: Int) {
-  require span * rhythm.checks == gaps * rhythm.period
+  require span * rhythm.checks == gaps * rhythm.round_length
 
   claim rhythm.due_in(start, span) == gaps
 }
 
 // `due_before` counts the offsets that are before a time in the first round.
 pub proof fn due_checks_are_earlier(rhythm: Rhythm, time: Int) {
-  require 0 <= time <= rhythm.period
+  require 0 <= time <= rhythm.round_length
 
   claim 0 <= rhythm.due_before(time) <= rhythm.checks
   claim every index in 0..rhythm.checks {

@@ -1,15 +1,15 @@
 fn Rhythm.offsets(self) -> List<Int> { List.filled_by(@checks, index => @offset(index)) }
 
-expect Rhythm { period: 60, checks: 3, phase: 0 }.offsets() == [0, 20, 40]
-expect Rhythm { period: 60, checks: 3, phase: whole_gap / 2 }.offsets() == [10, 30, 50]
-expect Rhythm { period: 10, checks: 4, phase: whole_gap - 1 }.offsets() == [2, 4, 7, 9]
+expect Rhythm { round_length: 60, checks: 3, phase: 0 }.offsets() == [0, 20, 40]
+expect Rhythm { round_length: 60, checks: 3, phase: whole_gap / 2 }.offsets() == [10, 30, 50]
+expect Rhythm { round_length: 10, checks: 4, phase: whole_gap - 1 }.offsets() == [2, 4, 7, 9]
 
 expect checks_needed(60, 20) == 3
 expect checks_needed(60, 19) == 4
 expect checks_needed(60, 1000) == 1
 
-test "the longest period doesn't overflow" {
-  rhythm = Rhythm { period: 1 << 60, checks: 1 << 60, phase: whole_gap - 1 }
+test "the longest round doesn't overflow" {
+  rhythm = Rhythm { round_length: 1 << 60, checks: 1 << 60, phase: whole_gap - 1 }
   expect rhythm.offset((1 << 60) - 1) == (1 << 60) - 1
 }
 
@@ -19,7 +19,7 @@ test "phases stay the same from one release to the next" {
   expect phase_of("https://example.com/Café/feeds/all.xml?page=2") == 2_315_196_077
 }
 
-test "similar ids are spread through the period" {
+test "the phases of similar ids are spread evenly" {
   prefix = each("sensor-", "https://example.com/feeds/".repeat(4))
   var tenths = [0; 10]
   for n in 0..10_000 { tenths[phase_of("{prefix}{n}") * 10 / whole_gap] += 1 }
@@ -28,19 +28,23 @@ test "similar ids are spread through the period" {
 
 type Short = Int where 1 <= it <= 50
 
-fn keeping(max_gap: Short, period: Short, extra: Short, phase: Phase) -> Rhythm {
-  Rhythm { period, checks: min(checks_needed(period, max_gap) + extra - 1, period), phase }
+fn keeping(max_gap: Short, round_length: Short, extra: Short, phase: Phase) -> Rhythm {
+  Rhythm {
+    round_length,
+    checks: min(checks_needed(round_length, max_gap) + extra - 1, round_length),
+    phase,
+  }
 }
 
 test "a gap is kept across any plans" (max_gap: Short, plans: List<(Short, Short)>, phase: Phase) {
   var start = 0, latest = 0
-  for (period, extra) in plans {
-    for offset in keeping(max_gap, period, extra, phase).offsets() {
-      expect 0 <= offset < period
+  for (round_length, extra) in plans {
+    for offset in keeping(max_gap, round_length, extra, phase).offsets() {
+      expect 0 <= offset < round_length
       expect start + offset - latest <= max_gap
       latest = start + offset
     }
 
-    start += period
+    start += round_length
   }
 }

@@ -13,7 +13,7 @@ import ./spacing { Phase, Rhythm, Span, whole_gap }
 pub fn arrange(wanted: [Rhythm], period: Span, round: Round) -> List<Rhythm> {
   proved require period * round <= 1 << 60
   proved require every rhythm in wanted {
-    rhythm.period == period * round and is_pace(rhythm.checks, round)
+    rhythm.round_length == period * round and is_pace(rhythm.checks, round)
   }
 
   claim terminates
@@ -78,30 +78,30 @@ fn total(rhythms: [Rhythm]) -> i128 {
 
 // Lanes that are spread evenly through the period. Each phase is a multiple of the round, so that
 // halving it never rounds.
-fn lanes(count: Size, length: Span, round: Round) -> List<Rhythm> {
-  require round <= length
+fn lanes(count: Size, round_length: Span, round: Round) -> List<Rhythm> {
+  require round <= round_length
 
-  claim result.size == count and are_parts(result, length, round)
+  claim result.size == count and are_parts(result, round_length, round)
 
   List.filled_by(count, i => {
     middle = i128(2 * i + 1) * (whole_gap / round) / (2 * count)
-    Rhythm { period: length, checks: round, phase: Phase(middle * round) }
+    Rhythm { round_length, checks: round, phase: Phase(middle * round) }
   })
 }
 
 // Splits each part of a lane into its odd checks and its even ones.
-fn split(parts: [Rhythm], length: Span, size: Round) -> List<Rhythm> {
-  proved require size > 1 and are_parts(parts, length, size)
+fn split(parts: [Rhythm], round_length: Span, size: Round) -> List<Rhythm> {
+  proved require size > 1 and are_parts(parts, round_length, size)
 
-  claim result.size == 2 * parts.size and are_parts(result, length, size / 2)
+  claim result.size == 2 * parts.size and are_parts(result, round_length, size / 2)
   claim have_same_load(result, parts)
 
   var halves = List<Rhythm>()
   for i, whole in parts {
-    invariant halves.size == 2 * i and are_parts(halves, length, size / 2)
+    invariant halves.size == 2 * i and are_parts(halves, round_length, size / 2)
     invariant have_same_load(halves, parts[..i])
 
-    even = Rhythm { period: length, checks: size / 2, phase: whole.phase / 2 }
+    even = Rhythm { round_length, checks: size / 2, phase: whole.phase / 2 }
     odd = Rhythm { ..even, phase: even.phase + whole_gap / 2 }
     prove every start: Int {
       every span: Span {
@@ -178,13 +178,13 @@ spec fn have_same_load(a: [Rhythm], b: [Rhythm]) -> Bool {
 
 // The rhythm is the one that was wanted, but for its phase if it takes turns.
 pub spec fn is_timed(rhythm: Rhythm, wanted: Rhythm, round: Round) -> Bool {
-  rhythm.period == wanted.period
+  rhythm.round_length == wanted.round_length
     and rhythm.checks == wanted.checks
     and (0 < wanted.checks < round or rhythm.phase == wanted.phase)
 }
 
-spec fn are_parts(parts: [Rhythm], length: Int, size: Round) -> Bool {
+spec fn are_parts(parts: [Rhythm], round_length: Int, size: Round) -> Bool {
   every one in parts {
-    one.period == length and one.checks == size and one.phase % size == 0
+    one.round_length == round_length and one.checks == size and one.phase % size == 0
   }
 }

@@ -1,7 +1,7 @@
 // Each source's offsets, once it has been given its turns.
 fn offsets(counts: [Count], period: Span, round: Round) -> List<List<Int>> {
-  length = period * round
-  wanted = counts.map(checks => Rhythm { period: length, checks, phase: 0 })
+  round_length = period * round
+  wanted = counts.map(checks => Rhythm { round_length, checks, phase: 0 })
   arrange(wanted, period, round).map(rhythm => List.filled_by(rhythm.checks, i => rhythm.offset(i)))
 }
 
@@ -34,9 +34,9 @@ test "no stretch of a period holds more than the paces cost, rounded up" (
   all = offsets(counts, period, round)
   expect all.map(own => own.size) == counts
 
-  length = period * round
-  for start in 0..length {
-    held = all.sum(own => own.count(offset => (offset - start).floor_mod(length) < period))
+  round_length = period * round
+  for start in 0..round_length {
+    held = all.sum(own => own.count(offset => (offset - start).floor_mod(round_length) < period))
     expect held <= counts.sum().ceil_div(round)
   }
 }

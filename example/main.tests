@@ -54,15 +54,15 @@ type Small = Int where 0 <= it <= 3
 type Seconds = Int where 1 <= it <= 100
 
 // What one round's plan is made from.
-data Turn { sources: Small, weight: Small, budget: Small, period: Seconds, doublings: Small }
+data Setup { sources: Small, weight: Small, budget: Small, period: Seconds, doublings: Small }
 
-test "the loop keeps pace with the clock, whatever its plans hold" (turns: List<Turn>) {
+test "the loop keeps pace with the clock, whatever its plans hold" (setups: List<Setup>) {
   var start = Clock.now()
-  for turn in turns {
+  for setup in setups {
     var planner = Planner.new()
-    for n in 0..turn.sources { planner.add("{n}", F64(turn.weight)) }
+    for n in 0..setup.sources { planner.add("{n}", F64(setup.weight)) }
 
-    plan = planner.plan(turn.budget, turn.period * 1s, start, 1 << turn.doublings)
+    plan = planner.plan(setup.budget, setup.period * 1s, start, 1 << setup.doublings)
     next = follow(plan, start, edit planner) else panic("nothing cancels")
     expect next == start + plan.round_length
     expect Clock.now() <= next <= Clock.now() + plan.round_length
@@ -74,17 +74,17 @@ test "the loop keeps pace with the clock, whatever its plans hold" (turns: List<
 data Upset { delay: Seconds?, set_back: Seconds? }
 
 test "every planned check is made after a hold-up, or a clock that was set back" (
-  turn: Turn,
+  setup: Setup,
   upset: Upset,
 ) {
   var planner = Planner.new()
   start = Clock.now()
-  for n in 0..turn.sources {
-    planner.add("{n}", F64(turn.weight))
+  for n in 0..setup.sources {
+    planner.add("{n}", F64(setup.weight))
     if upset.set_back is some(seconds) { planner.observe("{n}", start + seconds * 1s, false) }
   }
 
-  plan = planner.plan(turn.budget, turn.period * 1s, start, 1 << turn.doublings)
+  plan = planner.plan(setup.budget, setup.period * 1s, start, 1 << setup.doublings)
   if upset.delay is some(seconds) { _ = Timer.sleep(seconds * 1s) }
 
   next = follow(plan, start, edit planner) else panic("nothing cancels")

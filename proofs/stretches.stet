@@ -7,7 +7,7 @@ part of turns
 
 proof fn whole_checks_are_level(rhythms: [Rhythm], start: Int, period: Span, round: Round) {
   require every rhythm in rhythms {
-    rhythm.period == period * round and rhythm.checks % round == 0
+    rhythm.round_length == period * round and rhythm.checks % round == 0
   }
 
   decreases rhythms.size
@@ -21,7 +21,7 @@ proof fn whole_checks_are_level(rhythms: [Rhythm], start: Int, period: Span, rou
 }
 
 proof fn halves_add_up(whole: Rhythm, even: Rhythm, odd: Rhythm, time: Int) {
-  require even.period == whole.period and odd.period == whole.period
+  require even.round_length == whole.round_length and odd.round_length == whole.round_length
   require even.checks * 2 == whole.checks and odd.checks == even.checks
   require even.phase * 2 == whole.phase and odd.phase == even.phase + whole_gap / 2
 

@@ -82,7 +82,7 @@ type Name = pump | tank | silo
 type Small = Int where 0 <= it <= 3
 
 // Each length of time is a unit that's been doubled. So gaps are either equal or far apart, and the
-// planner loses nothing by grouping them.
+// planner loses nothing by putting them in buckets.
 type Doublings = Int where 0 <= it <= 12
 
 table Unit | length: Duration {
