@@ -3,7 +3,8 @@
 // They are 0, then the powers of two that are below the round, and then the round's multiples. With
 // a round of 8, that's 0, 1, 2, 4, 8, 16, 24 and so on. With a round of 1, it's every number.
 
-import ./spacing { Span, checks_needed }
+// The length of a period, a round or a gap.
+pub type Span = Int where 1 <= it <= 1 << 60
 
 // A number of checks in one round, which can't be more than the round has microseconds.
 pub type Count = Int where 0 <= it <= 1 << 60
@@ -24,6 +25,13 @@ pub fn fastest_within(checks: Count, round: Round) -> Count {
   }
 
   checks - checks % step_at(checks, round)
+}
+
+// The fewest checks in a span that leave no gap longer than `max_gap`.
+pub fn checks_needed(span: Span, max_gap: Span) -> Count {
+  claim (result - 1) * max_gap < span <= result * max_gap
+
+  span.ceil_div(max_gap)
 }
 
 // The slowest pace that keeps a promise. The next plan may move a source's turn from the start of

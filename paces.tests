@@ -21,6 +21,10 @@ test "a number of checks is rounded down to the nearest pace" {
   }
 }
 
+expect checks_needed(60, 20) == 3
+expect checks_needed(60, 19) == 4
+expect checks_needed(60, 1000) == 1
+
 expect slowest_keeping(25, 60, 8) == 24
 expect slowest_keeping(239, 60, 8) == 8
 expect slowest_keeping(240, 60, 8) == 4

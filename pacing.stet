@@ -6,7 +6,7 @@
 
 import ./allocation { Demand, Price, allocate, free, total }
 import ./alike { Group, Grouping, Level, are_levels, checks_at, spent_at }
-import ./paces { Count, Round, fastest_within, is_pace, step_at }
+import ./paces { Count, Round, is_pace }
 import ./poisson
 
 // Returns each source's number of checks in the round. The budget is for each period.

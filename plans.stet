@@ -2,10 +2,10 @@
 
 import ./alike { Grouping, Likeness }
 import ./allocation { Demand }
-import ./paces { Count, Round, fastest_leaving, slowest_keeping }
+import ./paces { Count, Round, Span, fastest_leaving, slowest_keeping }
 import ./pacing { choose_paces, weighted_freshness }
 import ./poisson
-import ./spacing { Rhythm, Span, phase_of }
+import ./spacing { Rhythm, phase_of }
 import ./turns
 
 pub type Weight = F64 where it.is_finite() and it >= 0.0

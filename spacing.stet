@@ -7,10 +7,7 @@
 //
 // A source that takes turns gets its phase from turns.stet, and may have another in the next plan.
 
-import ./paces { Count }
-
-// The length of a period, a round or a gap.
-pub type Span = Int where 1 <= it <= 1 << 60
+import ./paces { Count, Span }
 
 pub const whole_gap = 1 << 32
 
@@ -23,13 +20,6 @@ pub fn phase_of(id: Str) -> Phase {
   var hash: u64 = 0xcbf2_9ce4_8422_2325
   for byte in id.bytes { hash = (hash ^ u64(byte)) *% 0x100_0000_01b3 }
   Phase(((hash ^ (hash >> 32)) *% 0x9e37_79b9_7f4a_7c15) >> 32)
-}
-
-// The fewest checks in a period that leave no gap longer than `max_gap`.
-pub fn checks_needed(period: Span, max_gap: Span) -> Count {
-  claim (result - 1) * max_gap < period <= result * max_gap
-
-  period.ceil_div(max_gap)
 }
 
 // One source's checks in one round, after which they repeat.

@@ -4,10 +4,6 @@ expect Rhythm { round_length: 60, checks: 3, phase: 0 }.offsets() == [0, 20, 40]
 expect Rhythm { round_length: 60, checks: 3, phase: whole_gap / 2 }.offsets() == [10, 30, 50]
 expect Rhythm { round_length: 10, checks: 4, phase: whole_gap - 1 }.offsets() == [2, 4, 7, 9]
 
-expect checks_needed(60, 20) == 3
-expect checks_needed(60, 19) == 4
-expect checks_needed(60, 1000) == 1
-
 test "the longest round doesn't overflow" {
   rhythm = Rhythm { round_length: 1 << 60, checks: 1 << 60, phase: whole_gap - 1 }
   expect rhythm.offset((1 << 60) - 1) == (1 << 60) - 1
@@ -29,11 +25,8 @@ test "the phases of similar ids are spread evenly" {
 type Short = Int where 1 <= it <= 50
 
 fn keeping(max_gap: Short, round_length: Short, extra: Short, phase: Phase) -> Rhythm {
-  Rhythm {
-    round_length,
-    checks: min(checks_needed(round_length, max_gap) + extra - 1, round_length),
-    phase,
-  }
+  checks = min(paces.checks_needed(round_length, max_gap) + extra - 1, round_length)
+  Rhythm { round_length, checks, phase }
 }
 
 test "a gap is kept across any plans" (max_gap: Short, plans: List<(Short, Short)>, phase: Phase) {

@@ -6,8 +6,8 @@
 
 part proofs/stretches
 
-import ./paces { Count, Round, is_pace }
-import ./spacing { Phase, Rhythm, Span, whole_gap }
+import ./paces { Count, Round, Span, is_pace }
+import ./spacing { Phase, Rhythm, whole_gap }
 
 // Gives new phases to the rhythms that take turns, and leaves the others as they are.
 pub fn arrange(wanted: [Rhythm], period: Span, round: Round) -> List<Rhythm> {
