@@ -13,7 +13,7 @@ import ./paces { Count, Round, step_at }
 import ./poisson
 
 // What one source asks of the budget. `changes` is how many are expected in a round.
-pub data Demand { weight: F64, changes: F64, least: Count, most: Count, round: Round = 1 }
+pub data Demand { weight: F64, changes: F64, least: Count, most: Count, round: Round }
   where least <= most
 
 // A weighted gain, as an integer that sorts the same way. Halving a range of these reaches two

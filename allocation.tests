@@ -1,5 +1,5 @@
 fn demand(weight: F64, changes: F64, least: Count = 0) -> Demand {
-  Demand { weight, changes, least, most: 1 << 60 }
+  Demand { weight, changes, least, most: 1 << 60, round: 1 }
 }
 
 test "of two sources that change alike, the more important is checked more" {
@@ -65,6 +65,7 @@ test "no other allocation is fresher" (drawn: List<Drawn>, spare: Small) {
     changes: 1.4.powi(one.pace - 15),
     least: one.least,
     most: one.least + one.room,
+    round: 1,
   })
 
   budget = demands.sum(demand => demand.least) + spare

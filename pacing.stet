@@ -1,8 +1,9 @@
 // Chooses each source's pace, for the most weighted freshness.
 //
 // Paces come in steps of different sizes, so finding the very best choice is a knapsack problem.
-// This rounds the best allocation of single checks down to paces, which gives up less than one
-// check per period, and then spends what's left.
+// This takes the fresher of two candidates. One is the best allocation of single checks, rounded
+// down to paces, which gives up less than one check per period. The other is the best plan with no
+// turns. Each then spends what's left.
 
 import ./allocation { Demand, Price, allocate, free, total }
 import ./alike { Group, Grouping, Level, are_levels, checks_at, spent_at }
@@ -26,38 +27,73 @@ pub fn choose_paces(
   claim if round > 1 { leave_no_room(demands, result, budget * round) }
   claim if round == 1 { allocation.stops_at_one_price(demands, result, budget) }
 
+  // With a round of 1, every number of checks is a pace, so there's nothing to round.
+  if round == 1 { return best_whole_checks(demands, grouping, budget) }
+
   capacity = i128(budget) * round
-  ideal = allocate(demands, capacity)
-  proof alike.counts_can_be_pooled(grouping, demands, ideal, round)
+  rounded = candidate_from(allocate(demands, capacity), demands, grouping, capacity, round)
+
+  // Small steps can use up the room for a large one that gains more than they do together, so whole
+  // checks may do better. If rounding gave nothing up they can't, and a search would only take
+  // time.
+  if not rounded.is_exact and without_turns(demands, budget, round) is some(repeated) {
+    whole = candidate_from(repeated, demands, grouping, capacity, round)
+    if weighted_freshness(demands, whole.counts) > weighted_freshness(demands, rounded.counts) {
+      return whole.counts
+    }
+  }
+
+  rounded.counts
+}
+
+// The best allocation for a round of 1, with each group's checks shared evenly.
+fn best_whole_checks(demands: [Demand], grouping: Grouping, budget: Int) -> List<Count> {
+  proved require demands.sum(demand => demand.least) <= budget
+  proved require are_for(1, demands) and grouping.divides(demands)
+
+  claim terminates
+  claim grouping.is_even(result, 1) and allocation.stops_at_one_price(demands, result, budget)
+
+  ideal = allocate(demands, budget)
+  proof alike.counts_can_be_pooled(grouping, demands, ideal, 1)
   levels = grouping.levels_within(ideal)
-  if round == 1 {
-    counts = grouping.paces_at(levels)
+  counts = grouping.paces_at(levels)
 
-    // The shares are even, and they still stop at the price that the search found.
-    proof alike.levels_are_even(grouping, demands, levels, counts, round)
-    proof alike.sharing_keeps_the_price(grouping, demands, ideal, levels, counts, budget)
-    return counts
-  }
+  // The shares are even, and they still stop at the price that the search found.
+  proof alike.levels_are_even(grouping, demands, levels, counts, 1)
+  proof alike.sharing_keeps_the_price(grouping, demands, ideal, levels, counts, budget)
+  counts
+}
 
-  rounded_levels = filled(grouping.groups, levels, capacity)
-  rounded = grouping.paces_at(rounded_levels)
-  proof full_levels_are_good(grouping, demands, rounded_levels, rounded, capacity, round)
+// A pace for each source. It's exact if rounding took no checks away, and filling added none.
+data Candidate { counts: List<Count>, is_exact: Bool }
 
-  // If rounding gave nothing up, no choice is better, and a second search would only take time.
-  if checks_at(levels) == total(ideal) and total(rounded) == total(ideal) { return rounded }
+// Rounds an allocation down to paces that are even within each group, and spends what's left.
+fn candidate_from(
+  allocated: [Count],
+  demands: [Demand],
+  grouping: Grouping,
+  capacity: i128,
+  round: Round,
+) -> Candidate {
+  proved require allocation.is_allowed(demands, allocated, capacity) and capacity <= 1 << 100
+  proved require are_for(round, demands) and grouping.divides(demands)
 
-  // Small steps can use up the room for a large one that gains more than they do together.
-  repeated = without_turns(demands, budget, round) else return rounded
-  proof alike.counts_can_be_pooled(grouping, demands, repeated, round)
-  whole_levels = filled(grouping.groups, grouping.levels_within(repeated), capacity)
-  whole = grouping.paces_at(whole_levels)
-  proof full_levels_are_good(grouping, demands, whole_levels, whole, capacity, round)
+  claim terminates
+  claim result.counts.size == demands.size
+  claim grouping.is_even(result.counts, round)
+  claim are_allowed(demands, result.counts, capacity)
+  claim leave_no_room(demands, result.counts, capacity)
 
-  if weighted_freshness(demands, whole) > weighted_freshness(demands, rounded) {
-    whole
-  } else {
-    rounded
-  }
+  proof alike.counts_can_be_pooled(grouping, demands, allocated, round)
+  levels = grouping.levels_within(allocated)
+  kept = checks_at(levels)
+  full_levels = filled(grouping.groups, levels, capacity)
+  counts = grouping.paces_at(full_levels)
+  proof full_levels_are_good(grouping, demands, full_levels, counts, capacity, round)
+
+  is_exact = kept == total(allocated) and total(counts) == kept
+  Candidate { counts, is_exact }
 }
 
 pub fn weighted_freshness(demands: [Demand], counts: [Count]) -> F64 {
@@ -84,6 +120,7 @@ fn without_turns(demands: [Demand], budget: Int, round: Round) -> List<Count>? {
     changes: demand.changes / F64(round),
     least: demand.least.ceil_div(round),
     most: max(demand.most / round, demand.least.ceil_div(round)),
+    round: 1,
   })
 
   if each_period.sum(demand => i128(demand.least)) > budget { return none }
