@@ -1,7 +1,7 @@
 // A repeating plan of checks. plans/making.stet makes one, plans/rules.stet defines what it has to
 // achieve, and proofs/following.stet shows what a caller gets by following it.
 
-part plans/making, plans/rules, proofs/following, proofs/promises
+part plans/making, plans/rules, proofs/following, proofs/steps
 
 import ./alike { Grouping, Likeness }
 import ./allocation { Demand }

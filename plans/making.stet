@@ -1,16 +1,18 @@
 // Makes a plan from what's known of the sources.
+//
+// Each step of `make` claims all that the next ones need. That keeps every proof short, which
+// matters because a caller's release has to find many of them again.
 
 part of plans
 
 // A source as the plan sees it. The rate is in changes per second.
 pub data Request { id: Str, weight: Weight, max_gap: Interval?, min_gap: Interval?, rate: F64 }
 
+// Divides `budget` checks in each period among the sources, in a plan that spans `round` periods.
 pub fn make(requests: [Request], budget: Int, period: Interval, round: Round) -> Plan
     fails Shortfall {
   require budget >= 0 and period.micros() * round <= 1 << 60
-  proved require every j in 0..requests.size {
-    every i in 0..j { requests[i].id != requests[j].id }
-  }
+  proved require have_distinct_ids(requests)
 
   spec cost = requests.sum(request => checks_promised(request.max_gap, period, round))
   spec promised = (cost + round - 1) / round
@@ -45,6 +47,44 @@ pub fn make(requests: [Request], budget: Int, period: Interval, round: Round) ->
   claim if succeeds { is_even_handed(result, requests, round) }
   claim if succeeds { reports_on(result, requests) }
 
+  // Work out what each source asks for, and refuse if the promises cost more than the budget.
+  demands = demands_of(requests, period, round)
+  needed = (demands.sum(demand => i128(demand.least)) + round - 1) / round
+  if needed > budget { fail Shortfall { needed, missing: needed - budget } }
+
+  // Choose how many checks each source gets.
+  counts = choose_paces(demands, group_alike(requests, demands), budget, round)
+  prove are_even(requests, counts, round)
+
+  // Choose when they fall.
+  rhythms = rhythms_of(requests, counts, period, round)
+  proof promises_are_kept(requests, demands, rhythms, period, round)
+  prove every start: Int { turns.load(rhythms, start, period.micros()) <= budget }
+
+  round_length = period * round
+  plan = Plan {
+    period,
+    round_length,
+    shares: shares_of(requests, demands, rhythms),
+    freshness: mean_freshness(demands, counts),
+    overridden_min_gaps: checked_too_often(requests, counts, round_length),
+  }
+
+  prove counts_for(requests, plan) == counts
+  prove has_counts(plan, requests, counts, round_length)
+  plan
+}
+
+// What each source asks of the round's checks.
+fn demands_of(requests: [Request], period: Interval, round: Round) -> List<Demand> {
+  proved require period.micros() * round <= 1 << 60
+
+  claim result.size == requests.size
+  claim identical(result, demands_for(requests, period, round))
+  claim pacing.are_for(round, result)
+  claim ask_the_same(requests, result)
+  claim every i, request in requests { is_demand_of(request, result[i], period, round) }
+
   // Only the weights' ratios matter, and scaling them keeps sums and products in a float's range.
   heaviest = requests.map(request => request.weight).max() else 0.0
   demands = requests.map(request => demand_of(request, period, round, heaviest))
@@ -54,87 +94,7 @@ pub fn make(requests: [Request], budget: Int, period: Interval, round: Round) ->
   }
 
   prove every i, request in requests { demands[i].most == checks_allowed(request, period, round) }
-
-  needed = (demands.sum(demand => i128(demand.least)) + round - 1) / round
-  if needed > budget { fail Shortfall { needed, missing: needed - budget } }
-
-  prove identical(demands, demands_for(requests, period, round))
-  grouping = group_alike(requests, demands)
-  counts = choose_paces(demands, grouping, budget, round)
-  prove are_even(requests, counts, round)
-
-  round_length = period * round
-  prove round_length.micros() == period.micros() * round
-  wanted = List.filled_by(requests.size, i => Rhythm {
-    round_length: round_length.micros(),
-    checks: counts[i],
-    phase: phase_of(requests[i].id),
-  })
-
-  rhythms = turns.arrange(wanted, period.micros(), round)
-  prove every i, request in requests {
-    rhythms[i].round_length == round_length.micros()
-      and rhythms[i].checks == counts[i]
-      and (rhythms[i].takes_turns(period.micros()) or rhythms[i].phase == phase_of(request.id))
-  }
-
-  prove every i, request in requests {
-    if request.max_gap is some(gap) { rhythms[i].is_safe_for(gap.micros(), period.micros()) }
-  } by {
-    if request.max_gap is some(gap) {
-      faster_is_safe(rhythms[i], demands[i].least, gap.micros(), period.micros(), round)
-    }
-  }
-
-  prove every i, request in requests {
-    identical(demands[i].changes, request.rate * round_length.float_seconds())
-  }
-
-  prove turns.checks_in(wanted) == counts.sum()
-  prove every start: Int { turns.load(rhythms, start, period.micros()) <= budget }
-
-  var shares = Map<Text, Share>()
-  shares.reserve(requests.size)
-  for i, request in requests {
-    invariant shares.values().sum(share => share.checks()) <= counts[..i].sum()
-    invariant every j in 0..i {
-      shares.get(requests[j].id) is some(share) and share.rhythm == rhythms[j]
-    }
-
-    invariant every start: Int {
-      shares.values().sum(share => share.rhythm.due_in(start, period.micros()))
-        == turns.load(rhythms[..i], start, period.micros())
-    }
-
-    invariant shares.size == i and every j in i..requests.size { not shares.has(requests[j].id) }
-    invariant every j in 0..i {
-      shares.get(requests[j].id) is some(share)
-        and identical(share.freshness, poisson.freshness(demands[j].changes, counts[j]))
-    }
-
-    // This is what a Plan claims of its shares.
-    invariant every id, share in shares {
-      share.rhythm.round_length == round_length.micros()
-        and (share.rhythm.takes_turns(period.micros()) or share.rhythm.phase == phase_of(id))
-    }
-
-    shares[request.id] = Share {
-      rhythm: rhythms[i],
-      freshness: poisson.freshness(demands[i].changes, counts[i]),
-    }
-  }
-
-  plan = Plan {
-    period,
-    round_length,
-    shares,
-    freshness: mean_freshness(demands, counts),
-    overridden_min_gaps: checked_too_often(requests, counts, round_length),
-  }
-
-  prove counts_for(requests, plan) == counts
-  prove has_counts(plan, requests, counts, round_length)
-  plan
+  demands
 }
 
 fn demand_of(request: Request, period: Interval, round: Round, heaviest: F64) -> Demand {
@@ -210,6 +170,61 @@ fn likeness_of(request: Request) -> Likeness {
   }
 }
 
+// Spaces each source's checks evenly, and times the turns so that no period is crowded.
+fn rhythms_of(
+  requests: [Request],
+  counts: [Count],
+  period: Interval,
+  round: Round,
+) -> List<Rhythm> {
+  proved require period.micros() * round <= 1 << 60 and counts.size == requests.size
+  proved require every count in counts {
+    count <= period.micros() * round and paces.is_pace(count, round)
+  }
+
+  claim result.size == requests.size
+  claim every i, request in requests {
+    result[i].round_length == period.micros() * round
+      and result[i].checks == counts[i]
+      and (result[i].takes_turns(period.micros()) or result[i].phase == phase_of(request.id))
+  }
+
+  claim turns.checks_in(result) == counts.sum()
+  claim every start: Int {
+    turns.load(result, start, period.micros()) * round < counts.sum() + round
+  }
+
+  wanted = List.filled_by(requests.size, i => Rhythm {
+    round_length: period.micros() * round,
+    checks: counts[i],
+    phase: phase_of(requests[i].id),
+  })
+
+  prove turns.checks_in(wanted) == counts.sum()
+  turns.arrange(wanted, period.micros(), round)
+}
+
+// Files each source's rhythm under its id, with the freshness that it gives.
+fn shares_of(requests: [Request], demands: [Demand], rhythms: [Rhythm]) -> Map<Text, Share> {
+  proved require demands.size == requests.size and rhythms.size == requests.size
+  proved require have_distinct_ids(requests)
+
+  claim are_shares(result, requests, demands, rhythms)
+
+  var shares = Map<Text, Share>()
+  shares.reserve(requests.size)
+  for i, request in requests {
+    invariant are_shares(shares, requests[..i], demands[..i], rhythms[..i])
+    invariant every j in i..requests.size { not shares.has(requests[j].id) }
+
+    freshness = poisson.freshness(demands[i].changes, rhythms[i].checks)
+    shares[request.id] = Share { rhythm: rhythms[i], freshness }
+  }
+
+  shares
+}
+
+// The sources whose checks come closer than their minimum gaps, in order.
 fn checked_too_often(requests: [Request], counts: [Count], round_length: Duration) -> List<Text> {
   proved require counts.size == requests.size
 

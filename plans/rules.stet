@@ -53,19 +53,6 @@ spec fn are_overridden(ids: [Text], requests: [Request], plan: Plan) -> Bool {
   ids.size == overridden.size and every i, request in overridden { ids[i] == request.id }
 }
 
-spec fn has_counts(
-  plan: Plan,
-  requests: [Request],
-  counts: [Count],
-  round_length: Duration,
-) -> Bool {
-  plan.round_length == round_length
-    and counts.size == requests.size
-    and every i, request in requests {
-      plan.shares.get(request.id) is some(share) and share.checks() == counts[i]
-    }
-}
-
 // What the search should be asked for. A source's weight is relative to the
 // heaviest, and its changes and its limits are those of this round.
 spec fn demands_for(requests: [Request], period: Interval, round: Round) -> [Demand] {
@@ -132,14 +119,6 @@ spec fn are_alike(a: Request, b: Request) -> Bool {
     and identical(a.rate, b.rate)
     and a.max_gap == b.max_gap
     and a.min_gap == b.min_gap
-}
-
-spec fn ask_the_same(requests: [Request], demands: [Demand]) -> Bool {
-  demands.size == requests.size and every j in 0..requests.size {
-    every i in 0..j {
-      if are_alike(requests[i], requests[j]) { identical(demands[i], demands[j]) }
-    }
-  }
 }
 
 // The plan has just these sources, each with the freshness that its own rate and checks give it.
