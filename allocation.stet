@@ -45,9 +45,6 @@ pub fn allocate(demands: [Demand], budget: i128) -> List<Count> {
   proved require demands.sum(demand => demand.least) <= budget
 
   claim terminates
-  claim result.size == demands.size and result.sum() <= budget
-  claim every i, demand in demands { demand.least <= result[i] <= demand.most }
-
   claim stops_at_one_price(demands, result, budget)
 
   var cheap = free, dear = Price.max_value()
@@ -168,7 +165,8 @@ pub spec fn is_allowed(demands: [Demand], counts: [Count], budget: Int) -> Bool 
     and every i, demand in demands { demand.least <= counts[i] <= demand.most }
 }
 
-// All sources stop at one price, and some of the budget is left only if that price is nothing.
+// The counts are allowed, and all sources stop at one price. Some of the budget is left only if
+// that price is nothing.
 pub spec fn stops_at_one_price(demands: [Demand], counts: [Count], budget: Int) -> Bool {
   nothing = 0.0.ordered_bits()
   is_allowed(demands, counts, budget) and any price: Price {

@@ -21,7 +21,6 @@ pub fn choose_paces(
   proved require are_for(round, demands) and grouping.divides(demands)
 
   claim terminates
-  claim result.size == demands.size
   claim grouping.is_even(result, round)
   claim are_allowed(demands, result, budget * round)
   claim if round > 1 { leave_no_room(demands, result, budget * round) }
@@ -80,7 +79,6 @@ fn candidate_from(
   proved require are_for(round, demands) and grouping.divides(demands)
 
   claim terminates
-  claim result.counts.size == demands.size
   claim grouping.is_even(result.counts, round)
   claim are_allowed(demands, result.counts, capacity)
   claim leave_no_room(demands, result.counts, capacity)

@@ -18,7 +18,7 @@ pub fn arrange(wanted: [Rhythm], period: Span, round: Round) -> List<Rhythm> {
 
   claim terminates
   claim result.size == wanted.size
-  claim every i, rhythm in wanted { is_timed(result[i], rhythm, round) }
+    and every i, rhythm in wanted { is_timed(result[i], rhythm, round) }
   claim every start: Int {
     load(result, start, period) * round < checks_in(wanted) + round
   }

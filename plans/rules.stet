@@ -53,12 +53,13 @@ spec fn are_overridden(ids: [Text], requests: [Request], plan: Plan) -> Bool {
   ids.size == overridden.size and every i, request in overridden { ids[i] == request.id }
 }
 
-// What the search should be asked for. A source's weight is relative to the
-// heaviest, and its changes and its limits are those of this round.
+// What the search should be asked for. A source's weight is relative to the heaviest, and its
+// changes and its limits are those of this round.
 spec fn demands_for(requests: [Request], period: Interval, round: Round) -> [Demand] {
   require period.micros() * round <= 1 << 60
 
-  // `max` is ordinary code, which can't take a list as long as a proof's may be.
+  // `max` is ordinary code, which can't take a list as long as a proof's may be. Our own proofs
+  // pass without this, but a caller's release then needs a long search, which has failed before.
   require requests.size <= Size.max_items()
 
   heaviest = requests.map(request => request.weight).max() else 0.0
@@ -78,6 +79,8 @@ spec fn counts_for(requests: [Request], plan: Plan) -> [Count] {
 // The plan's checks go where they gain the most weighted freshness.
 pub spec fn is_shared_by_gain(plan: Plan, requests: [Request], budget: Int) -> Bool {
   period = Interval.of(plan.period) else return false
+
+  // No real list is this long, but `demands_for` has to know that.
   if requests.size > Size.max_items() { return false }
 
   allocation.stops_at_one_price(
@@ -92,7 +95,10 @@ pub spec fn is_shared_by_gain(plan: Plan, requests: [Request], budget: Int) -> B
 pub spec fn has_full_paces(plan: Plan, requests: [Request], budget: Int, periods: Int) -> Bool {
   period = Interval.of(plan.period) else return false
   round = Round.of(periods) else return false
-  if period.micros() * round > 1 << 60 or requests.size > Size.max_items() { return false }
+  if period.micros() * round > 1 << 60 { return false }
+
+  // No real list is this long, but `demands_for` has to know that.
+  if requests.size > Size.max_items() { return false }
 
   demands = demands_for(requests, period, round)
   counts = counts_for(requests, plan)
