@@ -105,8 +105,8 @@ pub fn Planner.add(
   if @sources.has(id) { fail :duplicate_source(id) }
   @sources[id] = Source {
     weight: checked_weight(id, weight),
-    max_gap: checked_max_gap(id, max_gap),
-    min_gap: checked_min_gap(id, min_gap),
+    max_gap: checked_gap(max_gap, () => :bad_max_gap(id)),
+    min_gap: checked_gap(min_gap, () => :bad_min_gap(id)),
     last_check: none,
     evidence: Evidence.new(),
   }
@@ -145,7 +145,7 @@ pub fn Planner.set_max_gap(edit self, id: Str, max_gap: Duration?) fails Problem
   claim @keeps_all_but(id, old self)
 
   edit source = @sources.get(id) else fail :unknown_source(id)
-  source.max_gap = checked_max_gap(id, max_gap)
+  source.max_gap = checked_gap(max_gap, () => :bad_max_gap(id))
 }
 
 // Sets or changes a minimum gap, or withdraws it if `min_gap` is none.
@@ -159,7 +159,7 @@ pub fn Planner.set_min_gap(edit self, id: Str, min_gap: Duration?) fails Problem
   claim @keeps_all_but(id, old self)
 
   edit source = @sources.get(id) else fail :unknown_source(id)
-  source.min_gap = checked_min_gap(id, min_gap)
+  source.min_gap = checked_gap(min_gap, () => :bad_min_gap(id))
 }
 
 // Records a check, and whether the source had changed since the last one that was recorded. A
@@ -271,14 +271,9 @@ fn checked_weight(id: Str, weight: F64) -> Weight fails Problem {
   Weight.of(weight) else fail :bad_weight(id)
 }
 
-fn checked_max_gap(id: Str, max_gap: Duration?) -> Interval? fails Problem {
-  gap = try max_gap
-  Interval.of(gap) else fail :bad_max_gap(id)
-}
-
-fn checked_min_gap(id: Str, min_gap: Duration?) -> Interval? fails Problem {
-  gap = try min_gap
-  Interval.of(gap) else fail :bad_min_gap(id)
+fn checked_gap(gap: Duration?, problem: fn() -> Problem) -> Interval? fails Problem {
+  length = try gap
+  Interval.of(length) else fail problem()
 }
 
 // The claims above are written in terms of these definitions.
