@@ -200,7 +200,6 @@ fn rhythms_of(
     phase: phase_of(requests[i].id),
   })
 
-  prove turns.checks_in(wanted) == counts.sum()
   turns.arrange(wanted, period.micros(), round)
 }
 

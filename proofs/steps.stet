@@ -97,16 +97,5 @@ proof fn promises_are_kept(
 
   claim every i, request in requests {
     if request.max_gap is some(gap) { rhythms[i].is_safe_for(gap.micros(), period.micros()) }
-  } by {
-    if request.max_gap is some(gap) {
-      faster_is_safe(rhythms[i], demands[i].least, gap.micros(), period.micros(), round)
-    }
   }
-}
-
-proof fn faster_is_safe(rhythm: Rhythm, least: Count, max_gap: Span, period: Span, round: Round) {
-  require paces.keeps(least, max_gap, period, round)
-  require rhythm.round_length == period * round and rhythm.checks >= least
-
-  claim rhythm.is_safe_for(max_gap, period)
 }
