@@ -1,4 +1,4 @@
-// This is README.md's example, which a test keeps the same from `refresh` on.
+// This is README.md's loop that follows plans, which a test keeps the same from `refresh` on.
 import clock
 import freshness { Plan, Planner }
 

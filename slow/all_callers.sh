@@ -8,8 +8,19 @@ set -e
 smallest_caller | release_outside
 test "$("$released")" = 10
 
-# README.md's example is its first block of code.
-sed '1,/^```stet$/d; /^```$/,$d' README.md | release_outside
+# Prints one of README.md's fenced blocks, given its language and its number among those.
+readme_block() {
+  awk -v fence="\`\`\`$1" -v wanted="$2" '
+    $0 == "```" { is_inside = 0 }
+    is_inside
+    $0 == fence && ++seen == wanted { is_inside = 1 }
+  ' README.md
+}
+
+# README.md has two programs. The first prints what's shown below it, and the second never ends.
+readme_block stet 1 | release_outside
+test "$("$released")" = "$(readme_block text 1)"
+readme_block stet 2 | release_outside
 
 for program in demo/main.stet bench/*.stet; do
   sed 's|^import freshness|import polling/freshness|' "$program" | release_outside
